@@ -1,0 +1,63 @@
+// Where everything is, and where that puts the balance point.
+import ./cargo { Climber, Thing, climber_weight, total_weight }
+import ./grid { Square }
+
+// Food that's eaten stays on the platform, inside whoever ate it.
+pub type Place = lying(Square) | inside(Climber)
+
+// `places` is in the order of Thing's cases.
+pub data Layout { red: Square, blue: Square, places: [Place; 10] }
+
+// A point is measured in notches from the platform's middle. A square is `total_weight` notches
+// wide, so the balance point always falls on a whole notch, and nothing is ever divided.
+pub data Point { x: Int, y: Int }
+
+pub fn Layout.seat(self, climber: Climber) -> Square {
+  if climber == :red { @red } else { @blue }
+}
+
+pub fn Layout.place(self, thing: Thing) -> Place { @places[Int(thing)] }
+
+// The square that bears this thing's weight.
+pub fn Layout.square(self, thing: Thing) -> Square {
+  match @place(thing) {
+    :lying(square) => square
+    :inside(climber) => @seat(climber)
+  }
+}
+
+pub fn Layout.eaten_by(self, climber: Climber) -> List<Thing> {
+  Thing.all.filter(thing => @place(thing) == :inside(climber))
+}
+
+// A climber's own weight, and that of their breakfast so far.
+pub fn Layout.weight(self, climber: Climber) -> Int {
+  climber_weight
+    + Thing.all.sum(thing => if @place(thing) == :inside(climber) { thing.weight } else { 0 })
+}
+
+pub fn Layout.is_free(self, square: Square) -> Bool {
+  @red != square and @blue != square and not @places.has(:lying(square))
+}
+
+pub fn Layout.balance(self) -> Point {
+  claim balances_at(self, result)
+
+  Point {
+    x: climber_weight * (@red.x + @blue.x)
+      + Thing.all.sum(thing => thing.weight * @square(thing).x),
+    y: climber_weight * (@red.y + @blue.y)
+      + Thing.all.sum(thing => thing.weight * @square(thing).y),
+  }
+}
+
+// The law of the lever: on a pivot at this point, the turning forces would cancel exactly.
+pub spec fn balances_at(layout: Layout, pivot: Point) -> Bool {
+  across = climber_weight * (layout.red.x * total_weight - pivot.x)
+    + climber_weight * (layout.blue.x * total_weight - pivot.x)
+    + Thing.all.sum(thing => thing.weight * (layout.square(thing).x * total_weight - pivot.x))
+  outward = climber_weight * (layout.red.y * total_weight - pivot.y)
+    + climber_weight * (layout.blue.y * total_weight - pivot.y)
+    + Thing.all.sum(thing => thing.weight * (layout.square(thing).y * total_weight - pivot.y))
+  across == 0 and outward == 0
+}
