@@ -1,6 +1,6 @@
 // Where everything is, and where that puts the balance point.
 import ./cargo { Climber, Thing, climber_weight, total_weight }
-import ./grid { Square }
+import ./grid { Square, last_column }
 
 // Food that's eaten stays on the platform, inside whoever ate it.
 pub type Place = lying(Square) | inside(Climber)
@@ -10,13 +10,20 @@ pub data Layout { red: Square, blue: Square, places: [Place; 10] }
 
 // A point is measured in notches from the platform's middle. A square is `total_weight` notches
 // wide, so the balance point always falls on a whole notch, and nothing is ever divided.
-pub data Point { x: Int, y: Int }
+pub data Point { x: Notches, y: Notches }
+pub type Notches = Int where -last_column * total_weight <= it <= last_column * total_weight
 
 pub fn Layout.seat(self, climber: Climber) -> Square {
   if climber == :red { @red } else { @blue }
 }
 
 pub fn Layout.place(self, thing: Thing) -> Place { @places[Int(thing)] }
+
+pub fn Layout.with_place(self, thing: Thing, place: Place) -> Layout {
+  var changed = self
+  changed.places[Int(thing)] = place
+  changed
+}
 
 // The square that bears this thing's weight.
 pub fn Layout.square(self, thing: Thing) -> Square {

@@ -1,0 +1,54 @@
+// The rules of movement, written out a second time for the prover to hold the code to. Nothing
+// here runs.
+import ./cargo { Climber, Thing }
+import ./grid { Direction, Square }
+import ./layout { Layout }
+import ./turn { Action }
+
+spec fn is_step(from: Square, to: Square, direction: Direction) -> Bool {
+  to.x == from.x + direction.dx and to.y == from.y + direction.dy
+}
+
+// The next square that way is on the platform, and has nobody and nothing on it.
+pub spec fn has_room(layout: Layout, from: Square, direction: Direction) -> Bool {
+  -3 <= from.x + direction.dx <= 3
+    and -2 <= from.y + direction.dy <= 2
+    and not is_step(from, layout.red, direction)
+    and not is_step(from, layout.blue, direction)
+    and every place in layout.places {
+      not (place is :lying(square) and is_step(from, square, direction))
+    }
+}
+
+pub spec fn can_try(layout: Layout, climber: Climber, action: Action) -> Bool {
+  :lying(square) = layout.place(action.thing()) else return false
+  layout.seat(climber).reaches(square) and match action {
+    :eat(thing) => thing.is_food
+    :slide(_, direction) => has_room(layout, square, direction)
+  }
+}
+
+// The climber has gone one square that way, and nothing else has changed.
+pub spec fn is_shuffle(
+  before: Layout,
+  next: Layout,
+  climber: Climber,
+  direction: Direction,
+) -> Bool {
+  is_step(before.seat(climber), next.seat(climber), direction)
+    and next.seat(climber.other()) == before.seat(climber.other())
+    and next.places == before.places
+}
+
+// One thing has been eaten by this climber or has slid one square, and nothing else has changed.
+pub spec fn is_action(before: Layout, next: Layout, climber: Climber, action: Action) -> Bool {
+  has_moved = match action {
+    :eat(thing) => next.place(thing) == :inside(climber)
+    :slide(thing, direction) =>
+      next.place(thing) is :lying(square) and is_step(before.square(thing), square, direction)
+  }
+
+  has_moved and next.red == before.red and next.blue == before.blue and every thing: Thing {
+    thing == action.thing() or next.place(thing) == before.place(thing)
+  }
+}
