@@ -47,6 +47,18 @@ pub fn Layout.is_free(self, square: Square) -> Bool {
   @red != square and @blue != square and not @places.has(:lying(square))
 }
 
+// No square has two climbers or things on it.
+pub fn Layout.is_uncrowded(self) -> Bool {
+  @red != @blue and Thing.all.all(thing => @is_alone(thing))
+}
+
+fn Layout.is_alone(self, thing: Thing) -> Bool {
+  :lying(square) = @place(thing) else return true
+  square != @red
+    and square != @blue
+    and Thing.all.all(other => other == thing or @place(other) != :lying(square))
+}
+
 pub fn Layout.balance(self) -> Point {
   claim balances_at(self, result)
 

@@ -1,9 +1,11 @@
-// The rules of movement, written out a second time for the prover to hold the code to. Nothing
+// The rules, written out a second time for the prover to hold the code to. Nothing
 // here runs.
 import ./cargo { Climber, Thing }
+import ./game { Game }
 import ./grid { Direction, Square }
 import ./layout { Layout }
-import ./turn { Action }
+import ./patch
+import ./turn { Action, Turn, after_action, after_shuffle }
 
 spec fn is_step(from: Square, to: Square, direction: Direction) -> Bool {
   to.x == from.x + direction.dx and to.y == from.y + direction.dy
@@ -51,4 +53,20 @@ pub spec fn is_action(before: Layout, next: Layout, climber: Climber, action: Ac
   has_moved and next.red == before.red and next.blue == before.blue and every thing: Thing {
     thing == action.thing() or next.place(thing) == before.place(thing)
   }
+}
+
+// Both halves of the turn can be made. The point is inside the patch after the shuffle, and after
+// the action it's inside the patch that the next strap leaves.
+pub spec fn is_legal(game: Game, turn: Turn) -> Bool {
+  after_shuffle(game.layout, game.mover, turn.shuffle) is some(midway)
+    and after_action(midway, game.mover, turn.action) is some(ending)
+    and patch.after_straps(game.straps_out).holds(midway.balance())
+    and patch.after_straps(game.straps_out + 1).holds(ending.balance())
+}
+
+pub spec fn is_outcome(game: Game, turn: Turn, next: Game) -> Bool {
+  after_shuffle(game.layout, game.mover, turn.shuffle) is some(midway)
+    and after_action(midway, game.mover, turn.action) == next.layout
+    and next.mover != game.mover
+    and next.straps_out == game.straps_out + 1
 }

@@ -1,8 +1,4 @@
-import ./diagram
-
-fn drawn(rows: Str, red_ate: Str = "") -> Layout {
-  diagram.parse(rows, red_ate: red_ate) else panic("a bad diagram")
-}
+import ./fixtures { drawn }
 
 test "a shuffle needs a free square on the platform" {
   layout = drawn("Rk..su. ....... B......")
