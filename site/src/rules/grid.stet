@@ -9,6 +9,17 @@ pub type Row = Int where -last_row <= it <= last_row
 // x grows to the right, and y grows away from the wall.
 pub data Square { x: Column, y: Row }
 
+pub const all_squares = list_squares()
+
+fn list_squares() -> List<Square> {
+  var squares = List<Square>()
+  for y in -last_row..=last_row {
+    for x in -last_column..=last_column { squares.push(Square { x, y }) }
+  }
+
+  squares
+}
+
 pub table Direction | dx: Int | dy: Int | words: Str {
   left              | -1      | 0       | "left"
   right             | 1       | 0       | "right"
