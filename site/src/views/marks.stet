@@ -1,0 +1,31 @@
+// The safe patch and the balance point, drawn in notches. The board and the close-up share them.
+import ../play
+import ../rules/patch { Patch }
+
+// The strip that this turn's strap will take shows from under what will be left.
+pub view PatchArea() {
+  <PatchBox class="patch-going" patch={play.game.patch()}/>
+  <PatchBox class="patch-staying" patch={play.game.next_patch()}/>
+}
+
+pub view PatchBox(patch: Patch, ...rect) {
+  <rect
+    x={-patch.left}
+    y={-patch.wall}
+    width={patch.left + patch.right}
+    height={patch.wall + patch.drop}
+    ...
+  />
+}
+
+// The patch's outline is drawn again with the point, since pieces may be standing on it.
+pub view BalanceMark(radius: F64) {
+  <PatchBox class="patch-outline" patch={play.game.next_patch()}/>
+  <g class="balance-point" style.translate="{play.balance.x}px {play.balance.y}px">
+    <g transform="scale({radius})">
+      <circle r="1.3" fill="#fff"/>
+      <circle r="1" fill="#fff" stroke="#2b2140" stroke-width="0.22"/>
+      <path d="M0 0h1a1 1 0 0 1-1 1zh-1a1 1 0 0 1 1-1z" fill="#2b2140"/>
+    </g>
+  </g>
+}
