@@ -24,6 +24,9 @@
   --muted-foreground: #c5b9dc;
   --border: #4d4270;
   --input: #9185b5;
+  --primary-text: #ffc44d;
+  --sidebar: #2d2545;
+  --selected: #3a3058;
 }
 
 .red { --kit: #ee5a48; --skin: #ffd2ab }

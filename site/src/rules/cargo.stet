@@ -1,9 +1,11 @@
 // Everyone and everything that the platform carries.
+import json { Json }
 
 pub const climber_weight = 6
 pub const total_weight = 40
 
 pub type Climber = red | blue
+Climber is Json
 
 pub fn Climber.other(self) -> Climber {
   if self == :red { :blue } else { :red }
@@ -21,5 +23,7 @@ pub table Thing | weight: Int | is_food: Bool {
   egg           | 1           | true
   doughnut      | 1           | true
 }
+
+Thing is Json
 
 claim total_weight == 2 * climber_weight + Thing.all.sum(thing => thing.weight)

@@ -1,4 +1,5 @@
 // A position in the game, and the turns that are safe from it.
+import json { Json }
 import ./cargo { Climber }
 import ./grid { Direction }
 import ./layout { Layout }
@@ -20,6 +21,8 @@ pub type Game {
   claim patch.after_straps(@straps_out).holds(@layout.balance())
   claim @layout.is_uncrowded()
   claim @straps_out <= longest_game
+
+pub Game is Json
 
 // Returns none for a position that breaks the rules.
 pub fn Game.from(layout: Layout, mover: Climber, straps_out: Size = 0) -> Game? {

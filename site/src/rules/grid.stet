@@ -1,4 +1,5 @@
 // The platform's squares, counted from the one in its middle.
+import json { Json }
 
 pub const last_column = 3
 pub const last_row = 2
@@ -7,7 +8,7 @@ pub type Column = Int where -last_column <= it <= last_column
 pub type Row = Int where -last_row <= it <= last_row
 
 // x grows to the right, and y grows away from the wall.
-pub data Square { x: Column, y: Row }
+pub data Square is Json { x: Column, y: Row }
 
 pub const all_squares = list_squares()
 
@@ -26,6 +27,8 @@ pub table Direction | dx: Int | dy: Int | words: Str {
   wall              | 0       | -1      | "toward the wall"
   drop              | 0       | 1       | "toward the drop"
 }
+
+Direction is Json
 
 // Returns none for a step off the platform.
 pub fn Square.step(self, direction: Direction) -> Square? {

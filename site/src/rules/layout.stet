@@ -1,12 +1,14 @@
 // Where everything is, and where that puts the balance point.
+import json { Json }
 import ./cargo { Climber, Thing, climber_weight, total_weight }
 import ./grid { Square, last_column }
 
 // Food that's eaten stays on the platform, inside whoever ate it.
 pub type Place = lying(Square) | inside(Climber)
+Place is Json
 
 // `places` is in the order of Thing's cases.
-pub data Layout { red: Square, blue: Square, places: [Place; 10] }
+pub data Layout is Json { red: Square, blue: Square, places: [Place; 10] }
 
 // A point is measured in notches from the platform's middle. A square is `total_weight` notches
 // wide, so the balance point always falls on a whole notch, and nothing is ever divided.

@@ -1,11 +1,14 @@
 // What a climber can try on their turn, and what it does to the layout, safe or not.
+import json { Json }
 import ./cargo { Climber, Thing }
 import ./grid { Direction }
 import ./layout { Layout }
 import ./rulebook
 
 pub type Action = eat(Thing) | slide(Thing, Direction)
-pub data Turn { shuffle: Direction, action: Action }
+Action is Json
+
+pub data Turn is Json { shuffle: Direction, action: Action }
 
 const all_actions: List<Action> = Thing.all.flat_map(
   thing => [Action.eat(thing)] + Direction.all.map(way => Action.slide(thing, way))

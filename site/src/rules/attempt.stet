@@ -1,0 +1,50 @@
+// Everything that a climber could try, safe or not, for the page to offer and explain.
+import ./game { Game }
+import ./grid { Direction }
+import ./layout { Layout }
+import ./patch { Patch }
+import ./rulebook
+import ./turn { Action, Turn, after_action, after_shuffle, available_actions }
+
+// A shuffle, with or without an action after it. `layout` is what it would leave, and `patch` is
+// what that has to balance in.
+pub data Attempt { shuffle: Direction, action: Action?, layout: Layout, patch: Patch }
+
+pub fn Attempt.is_safe(self) -> Bool { @patch.holds(@layout.balance()) }
+
+// The edge that it would tip over, and by how many notches.
+pub fn Attempt.overshoot(self) -> (Direction, Int) {
+  claim (result.1 > 0) == not @is_safe()
+
+  point = @layout.balance()
+  edge = @patch.tightest_edge(point)
+  (edge, -@patch.room(point, edge))
+}
+
+// Returns none if there's no room for the shuffle.
+pub fn of_shuffle(game: Game, shuffle: Direction) -> Attempt? {
+  claim (result is some(tried) and tried.is_safe()) == (game.shuffled(shuffle) is not none)
+
+  layout = try after_shuffle(game.layout, game.mover, shuffle)
+  Attempt { shuffle, action: none, layout, patch: game.patch() }
+}
+
+// Returns none if the turn couldn't be taken even on solid ground.
+pub fn of_turn(game: Game, turn: Turn) -> Attempt? {
+  claim rulebook.is_legal(game, turn)
+    == (game.shuffled(turn.shuffle) is not none and result is some(tried) and tried.is_safe())
+
+  midway = try after_shuffle(game.layout, game.mover, turn.shuffle)
+  layout = try after_action(midway, game.mover, turn.action)
+  Attempt { shuffle: turn.shuffle, action: turn.action, layout, patch: game.next_patch() }
+}
+
+pub fn shuffles(game: Game) -> List<Attempt> {
+  Direction.all.filter_map(direction => of_shuffle(game, direction))
+}
+
+// The actions that are available once this shuffle has been made.
+pub fn actions_after(game: Game, shuffled: Attempt) -> List<Attempt> {
+  available_actions(shuffled.layout, game.mover)
+    .filter_map(action => of_turn(game, Turn { shuffle: shuffled.shuffle, action }))
+}
