@@ -5,6 +5,7 @@ import ../play
 import ../rules/cargo { Climber, Thing, total_weight }
 import ../rules/grid { Square, all_squares }
 import ./marks { BalanceMark, PatchArea }
+import ./targets { Targets }
 
 // The width of a square in the drawing, whose origin is the platform's middle.
 const cell = 100
@@ -20,6 +21,7 @@ pub view Board() {
       for climber in Climber.all { <ClimberPiece climber={climber}/> }
       <g transform="scale({notch})"><BalanceMark radius={3.6}/></g>
     </svg>
+    if play.can_choose { <Targets/> }
   </div>
 }
 

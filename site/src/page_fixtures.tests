@@ -1,0 +1,37 @@
+import json
+import test_tabs { BrowserTab, css, open_tab }
+import ./rules/fixtures { red_to_move }
+import ./rules/sitting { Sitting }
+
+// Blue weighs 18, and sits in the middle. The point is 12 notches right, and 6 toward the drop.
+pub const leaning = """
+  .......
+  ......k
+  .s.BR..
+  ....u..
+  ..m....
+  """
+
+// Opens the page on a saved game, in which it's Red's turn.
+pub fn open_game(rows: Str, straps_out: Size) -> BrowserTab {
+  tab = open_tab("/")
+  tab.store(:session, "breakfast", json.encode(Sitting { game: red_to_move(rows, straps_out) }))
+  tab.reload()
+  tab
+}
+
+pub fn headline(tab: BrowserTab) -> Text { tab.texts(css(".prompt h2")).join("") }
+pub fn advice(tab: BrowserTab) -> Text { tab.texts(css(".prompt p")).join("") }
+
+// How far an element's style moves it. A browser leaves out a second value of 0.
+pub fn offset(tab: BrowserTab, selector: Str) -> (Int, Int) {
+  style = tab.attribute(css(selector), "style") else panic("it has no style")
+  numbers = style.words().list().filter_map(word => word.cut('p').0.to_int())
+  (numbers[0], numbers.get(1) else 0)
+}
+
+// The square that a piece is drawn on.
+pub fn drawn_at(tab: BrowserTab, piece: Str) -> (Int, Int) {
+  (x, y) = offset(tab, "[data-piece={piece}]")
+  (x / 100, y / 100)
+}

@@ -1,0 +1,81 @@
+import test_tabs { css, wait }
+import ./page_fixtures { advice, drawn_at, headline, leaning, offset, open_game }
+
+with test_tabs
+
+test "a turn is a shuffle and then a slide" {
+  tab = open_game(leaning, 0)
+  expect tab.count(css(".choice")) == 2
+  expect offset(tab, ".board .balance-point") == (12, 6)
+  tab.click("Shuffle right")
+  expect drawn_at(tab, "red") == (2, 0)
+  expect offset(tab, ".board .balance-point") == (18, 6)
+  expect headline(tab) == "Red's turn"
+  tab.click("Reach for the kettle")
+  expect advice(tab) == "Slide the kettle one square."
+  expect tab.count(css(".choice")) == 3
+  tab.click("Slide the kettle toward the wall")
+  expect drawn_at(tab, "kettle") == (3, -2)
+  expect offset(tab, ".board .balance-point") == (18, 1)
+  expect headline(tab) == "Blue's turn"
+}
+
+test "eating moves the food's weight to the eater" {
+  tab = open_game("....... ....m.. sk.BR.u", 0)
+  tab.click("Shuffle right")
+  tab.click("Reach for the melon")
+  tab.click("Eat the melon")
+  expect tab.texts(css("[data-piece=red] .weight")) == ["10"]
+  expect tab.count(css("[data-piece=melon].gone")) == 1
+  expect offset(tab, ".board .balance-point") == (-12 - 10 + 9 + 20, 0)
+}
+
+test "an unsafe shuffle is acted out, explained and taken back" {
+  tab = open_game("....... ...m..k ...BR.. ....u.. s......", 10)
+  tab.click("Shuffle right (unsafe)")
+  expect advice(tab) == "Whoa! That would put the balance 3 notches past the right edge."
+  expect drawn_at(tab, "red") == (2, 0)
+  wait(2s)
+  expect drawn_at(tab, "red") == (1, 0)
+}
+
+test "a slide past the boundary is refused, and one along it is played" {
+  tab = open_game(leaning, 6)
+  tab.click("Shuffle right")
+  tab.click("Reach for the saucepan")
+  tab.click("Slide the saucepan right (unsafe)")
+  expect headline(tab) == "Red's turn"
+  tab.click("Slide the saucepan toward the wall")
+  expect drawn_at(tab, "saucepan") == (1, 0)
+  expect offset(tab, ".board .balance-point") == (18, 3)
+}
+
+test "a shuffle into a dead end doesn't lose the game" {
+  tab = open_game(leaning, 0)
+  tab.click("Shuffle toward the wall (dead end)")
+  expect advice(tab) == "Nothing is in reach from here. Shuffle back."
+  tab.click("Shuffle back")
+  expect drawn_at(tab, "red") == (1, 0)
+  expect tab.is_visible("Shuffle right")
+}
+
+test "a reload keeps finished turns, and drops half of one" {
+  tab = open_game(leaning, 0)
+  tab.click("Shuffle right")
+  tab.reload()
+  expect drawn_at(tab, "red") == (1, 0)
+  for label in ["Shuffle right", "Reach for the kettle", "Slide the kettle left"] {
+    tab.click(label)
+  }
+
+  tab.reload()
+  expect (drawn_at(tab, "red"), drawn_at(tab, "kettle")) == ((2, 0), (2, -1))
+}
+
+test "a saved game that's off balance gives way to a new one" {
+  tab = open_game(leaning, 0)
+  text = tab.stored(:session, "breakfast") else panic("nothing was saved")
+  tab.store(:session, "breakfast", text.replace(`"straps_out":0`, `"straps_out":25`))
+  tab.reload()
+  expect offset(tab, ".board .balance-point") == (0, 0)
+}

@@ -1,0 +1,15 @@
+/* There's room for two lines of advice, so that the board doesn't jump as the words change. */
+.prompt {
+  display: flex;
+  align-items: center;
+  gap: 0.4rem;
+  min-height: 5.25rem;
+  padding-block: 0.4rem;
+  background: color-mix(in srgb, var(--kit) 26%, var(--card));
+  transition: background 0.4s;
+}
+
+[role="status"] { flex: 1 }
+h2 { margin: 0; font-size: 1.4rem; line-height: 1.25 }
+p { margin: 0; font-size: 0.95rem; line-height: 1.3 }
+.refusal { color: #ffd27a; font-weight: 600 }

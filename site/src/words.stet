@@ -1,0 +1,35 @@
+// Puts turns into English.
+import ./rules/attempt { Attempt }
+import ./rules/cargo { Climber }
+import ./rules/turn { Action, Turn }
+
+pub table name(climber: Climber) -> Str {
+  :red  => "Red"
+  :blue => "Blue"
+}
+
+pub fn command(action: Action) -> Text {
+  match action {
+    :eat(thing) => "Eat the {thing.name}"
+    :slide(thing, direction) => "Slide the {thing.name} {direction.words}"
+  }
+}
+
+// The last thing that an attempt does, as in "Shuffle left".
+pub fn choice(tried: Attempt) -> Text {
+  tried.action.map(command) else "Shuffle {tried.shuffle.words}"
+}
+
+pub fn overshoot(tried: Attempt) -> Text {
+  (edge, notches) = tried.overshoot()
+  "{notches.with_noun("notch", "notches")} past the {edge.name} edge"
+}
+
+pub fn report(taken: Turn) -> Text {
+  deed = match taken.action {
+    :eat(thing) => "ate the {thing.name}"
+    :slide(thing, direction) => "slid the {thing.name} {direction.words}"
+  }
+
+  "shuffled {taken.shuffle.words} and {deed}"
+}
