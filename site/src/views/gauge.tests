@@ -1,0 +1,31 @@
+import test_tabs { css }
+import ../page_fixtures { leaning, open_game }
+
+with test_tabs
+
+test "the close-up counts the notches to the green's edges" {
+  tab = open_game(leaning, 9)
+  expect tab.texts(css(".room")) == ["27 left", "3 right", "18 wall", "6 drop"]
+  expect tab.is_visible("The right strap goes next, and takes 3 notches.")
+  tab.click("Shuffle right")
+  expect tab.texts(css(".room.over")) == ["-3 right"]
+}
+
+test "the patch is drawn as it is, and as it will be" {
+  tab = open_game(leaning, 9)
+  drawing = each(".board", ".gauge")
+  for (part, expected) in [("going", "-15 -12 33 24"), ("staying", "-15 -12 30 24")] {
+    sizes = ["x", "y", "width", "height"].filter_map(
+      name => tab.attribute(css("{drawing} .patch-{part}"), name)
+    )
+    expect sizes.join(" ") == expected
+  }
+}
+
+test "pointing at a choice shows where the point would go" {
+  tab = open_game(leaning, 0)
+  tab.hover("Shuffle right")
+  expect ["cx", "cy"].filter_map(name => tab.attribute(css(".preview circle"), name)) == ["18", "6"]
+  tab.click("Shuffle right")
+  expect tab.count(css(".preview")) == 0
+}
