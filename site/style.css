@@ -12,8 +12,9 @@
 }
 
 /* It's always just before sunrise here, whatever the device prefers. */
-:root, .page {
-  color-scheme: dark;
+body { background: #1e1830 }
+
+.page {
   --background: #1e1830;
   --foreground: #fff3e2;
   --card: #2d2545;
@@ -24,9 +25,6 @@
   --muted-foreground: #c5b9dc;
   --border: #4d4270;
   --input: #9185b5;
-  --primary-text: #ffc44d;
-  --sidebar: #2d2545;
-  --selected: #3a3058;
 }
 
 .red { --kit: #ee5a48; --skin: #ffd2ab }

@@ -1,6 +1,8 @@
 // Puts turns into English.
 import ./rules/attempt { Attempt }
 import ./rules/cargo { Climber }
+import ./rules/grid { Direction }
+import ./rules/layout { Point }
 import ./rules/turn { Action, Turn }
 
 pub table name(climber: Climber) -> Str {
@@ -33,3 +35,16 @@ pub fn report(taken: Turn) -> Text {
 
   "shuffled {taken.shuffle.words} and {deed}"
 }
+
+pub fn lean(point: Point) -> Text {
+  var parts = List<Text>()
+  for way in Direction.all {
+    notches = point.x * way.dx + point.y * way.dy
+    if notches > 0 { parts.push("{notches} {way.words}") }
+  }
+
+  if parts.is_empty() { "Dead level" } else { "Leaning {parts.join(" and ")}" }
+}
+
+expect lean(Point { x: 0, y: 0 }) == "Dead level"
+expect lean(Point { x: -2, y: -7 }) == "Leaning 2 left and 7 toward the wall"

@@ -5,6 +5,7 @@ import ../play
 import ../rules/cargo { Climber, Thing, total_weight }
 import ../rules/grid { Square, all_squares }
 import ./marks { BalanceMark, PatchArea }
+import ./moods { mood_of }
 import ./targets { Targets }
 
 // The width of a square in the drawing, whose origin is the platform's middle.
@@ -71,7 +72,9 @@ view ClimberPiece(climber: Climber) {
   live weight = play.layout.weight(climber)
 
   <Piece name={climber.name} square={play.layout.seat(climber)} weight={@weight}>
-    <g transform="translate(0 38)"><ClimberArt climber={climber} weight={@weight}/></g>
+    <g transform="translate(0 38)">
+      <ClimberArt climber={climber} weight={@weight} mood={mood_of(climber)}/>
+    </g>
   </Piece>
 }
 

@@ -1,0 +1,16 @@
+// How the climbers feel about the state of things.
+import ../art/climber { Mood }
+import ../play
+import ../rules/cargo { Climber }
+
+live least_room =
+  play.game.patch().room(play.balance, play.game.patch().tightest_edge(play.balance))
+
+pub fn mood_of(climber: Climber) -> Mood {
+  if play.lurching is not none { return :alarmed }
+  if play.loser is some(loser) {
+    return if loser == climber { :glum } else { :smug }
+  }
+
+  if @least_room <= 3 { :queasy } else if @least_room <= 8 { :uneasy } else { :calm }
+}

@@ -1,0 +1,26 @@
+.side-view { position: relative; margin: 0 }
+svg { display: block; width: 100%; border-radius: var(--panel-radius) }
+
+figcaption {
+  position: absolute;
+  inset: auto auto 0.6rem 0.6rem;
+  padding: 0.15rem 0.7rem;
+  border-radius: 1rem;
+  background: #2b2140d9;
+  color: var(--foreground);
+  font-size: 0.8rem;
+}
+
+.rig { transform-origin: 300px 46px; animation: breeze 3.2s ease-in-out -1.6s infinite alternate }
+.patch { fill: var(--safe) }
+.rim { fill: none; stroke-width: 7; stroke-linejoin: round }
+.strap { stroke: #f4e9f7; stroke-width: 2.5; opacity: 0.8; transition: stroke 0.5s }
+.strap.next { stroke: var(--going); stroke-width: 4; opacity: 1 }
+.buckle { stroke: var(--ink); stroke-width: 8; stroke-dasharray: 3.5 200; transition: stroke-dashoffset 0.6s }
+.thing { scale: 0.72; transition: scale 0.5s ease-in, translate 0.3s }
+.thing.eaten { scale: 0; translate: 0 -44px }
+
+@keyframes breeze {
+  from { rotate: -0.4deg }
+  to { rotate: 0.4deg }
+}
