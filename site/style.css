@@ -43,11 +43,28 @@ body { background: #1e1830 }
 }
 
 .masthead { display: flex; align-items: center; gap: 0.25rem; padding-block: 0.6rem }
-.masthead h1 { margin: 0 auto 0 0; font-size: clamp(1.1rem, 4.6vw, 1.9rem); font-style: italic }
+.masthead hgroup { display: flex; flex: 1; flex-flow: row wrap; align-items: baseline; gap: 0 1rem }
+.masthead p { margin: 0; color: var(--muted-foreground); font-size: 0.9rem }
+.masthead h1 { margin: 0; font-size: clamp(1.1rem, 4.6vw, 1.9rem); font-style: italic }
 
 .table { display: grid; grid-template-columns: minmax(0, 6fr) minmax(0, 7fr); gap: 0.75rem; align-items: start }
 .watching, .playing { display: grid; grid-template-columns: minmax(0, 1fr); gap: 0.75rem }
 .panel { padding: 0.75rem 1rem; border-radius: var(--panel-radius); background: var(--card) }
+
+.tile {
+  display: flex;
+  justify-content: start;
+  gap: 0.75rem;
+  height: auto;
+  padding: 0.6rem;
+  border: 1px solid var(--border);
+  background: var(--muted);
+  text-align: start;
+  white-space: normal;
+}
+
+.tile:hover { border-color: var(--going) }
+.tile small { display: block; color: var(--muted-foreground); font-weight: 400 }
 
 @media (prefers-reduced-motion: reduce) {
   *, ::before { animation: none !important; transition: none !important }

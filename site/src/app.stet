@@ -1,14 +1,40 @@
+import icons { Icon }
 import ./views/board { Board }
+import ./views/climbers { Climbers }
 import ./views/gauge { Gauge }
+import ./views/new_game { NewGame }
 import ./views/prompt { Prompt }
 import ./views/side_view { SideView }
 
+type Popup = closed | new_game
+
+var popup = Popup.closed
+
 view Page() {
   <div class="page dark">
-    <header class="masthead"><h1>"Breakfast on the Cliff"</h1></header>
+    <Masthead/>
     <main class="table">
       <div class="watching"><SideView/><Gauge/></div>
-      <div class="playing"><Prompt/><Board/></div>
+      <div class="playing">
+        <Prompt/>
+        <Board/>
+        <Climbers/>
+      </div>
     </main>
+    if @popup == :new_game { <NewGame on.close={@popup = :closed}/> }
   </div>
+}
+
+view Masthead() {
+  <header class="masthead">
+    <hgroup>
+      <h1>"Breakfast on the Cliff"</h1>
+      <p>"Leave the other climber nothing safe to do."</p>
+    </hgroup>
+    <nav aria-label="Game">
+      <button class="ghost" on.click={@popup = :new_game}>
+        <Icon name={icons.tent}/>"New game"
+      </button>
+    </nav>
+  </header>
 }

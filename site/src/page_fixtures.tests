@@ -1,7 +1,7 @@
 import json
 import test_tabs { BrowserTab, css, open_tab }
 import ./rules/fixtures { red_to_move }
-import ./rules/sitting { Sitting }
+import ./rules/sitting { Mode, Sitting }
 
 // Blue weighs 18, and sits in the middle. The point is 12 notches right, and 6 toward the drop.
 pub const leaning = """
@@ -13,9 +13,13 @@ pub const leaning = """
   """
 
 // Opens the page on a saved game, in which it's Red's turn.
-pub fn open_game(rows: Str, straps_out: Size) -> BrowserTab {
+pub fn open_game(rows: Str, straps_out: Size, mode: Mode = :friends) -> BrowserTab {
   tab = open_tab("/")
-  tab.store(:session, "breakfast", json.encode(Sitting { game: red_to_move(rows, straps_out) }))
+  tab.store(:session, "breakfast", json.encode(Sitting {
+    mode,
+    game: red_to_move(rows, straps_out),
+  }))
+
   tab.reload()
   tab
 }
@@ -34,4 +38,13 @@ pub fn offset(tab: BrowserTab, selector: Str) -> (Int, Int) {
 pub fn drawn_at(tab: BrowserTab, piece: Str) -> (Int, Int) {
   (x, y) = offset(tab, "[data-piece={piece}]")
   (x / 100, y / 100)
+}
+
+pub fn click_each(tab: BrowserTab, labels: [Str]) {
+  for label in labels { tab.click(label) }
+}
+
+// This turn is safe from `leaning`, and leaves Blue a reply.
+pub fn slide_the_kettle(tab: BrowserTab) {
+  click_each(tab, ["Shuffle right", "Reach for the kettle", "Slide the kettle left"])
 }

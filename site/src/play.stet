@@ -1,13 +1,16 @@
 // The game that's on the page, and the turn that's being put together.
 import storage
+import worker
 import ./rules/attempt { Attempt }
-import ./rules/cargo { Thing }
+import ./rules/cargo { Climber, Thing }
 import ./rules/deal { deal }
-import ./rules/sitting { Sitting }
+import ./rules/game { Game }
+import ./rules/search { Depth }
+import ./rules/sitting { Mode, Sitting }
 import ./rules/turn { Turn, things_in_reach }
 
 // Each tab has a game of its own, which outlasts a reload.
-var first_sitting = Sitting { game: deal(random_seed(), :red) }
+var first_sitting = Sitting { mode: :versus(:doug), game: deal(random_seed(), :red) }
 live saved = storage.slot("breakfast", @first_sitting, area: :session)
 
 // A shuffle can be taken back until its action is chosen.
@@ -23,7 +26,8 @@ pub var previewed: Attempt? = none
 pub live current = @saved.value
 pub live game = @current.game
 pub live loser = @game.loser()
-pub live can_choose = @loser is none
+pub live can_choose = @loser is none and @current.is_person(@game.mover)
+pub live can_undo = @current.undone() is not none or (@can_choose and @shuffled is not none)
 
 // The layout that the next choice starts from, and the one that's drawn.
 pub live settled = @shuffled?.layout else @game.layout
@@ -67,6 +71,40 @@ pub fn preview(take tried: Attempt?) { @previewed = tried }
 
 pub fn clear_turn() {
   (@shuffled, @held, @refused, @previewed) = (none, none, none, none)
+}
+
+// Takes back a shuffle that's waiting for its action, or else a whole turn and any reply to it.
+pub fn undo() {
+  if @can_choose and @shuffled is not none { return clear_turn() }
+  if @current.undone() is some(earlier) { show(earlier) }
+}
+
+pub fn start(mode: Mode, first: Climber) {
+  show(Sitting { mode, game: deal(random_seed(), first) })
+}
+
+pub fn play_again() { start(@current.mode, @current.opening().mover) }
+
+// The page takes its turn a part at a time, so that it can be followed.
+task take_rivals_turn {
+  run while not @current.is_person(@game.mover)
+  restart on @current
+
+  rival = @current.rival() else return
+  await sleep(800ms)
+  chosen = await think(@game, rival.depth, rival.appetite) else return
+  @shuffled = attempt.of_shuffle(@game, chosen.shuffle)
+  await sleep(600ms)
+  @held = chosen.action.thing()
+  await sleep(500ms)
+  finish_turn(chosen)
+}
+
+// The search runs in a worker if one can be had, so that the platform keeps swinging meanwhile.
+fn think(take position: Game, depth: Depth, appetite: u8) -> Turn? {
+  seed = random_seed()
+  found = await worker.run(() => search.choose(position, depth, appetite: appetite, seed: seed))
+  found else search.choose(position, depth, appetite: appetite, seed: seed)
 }
 
 action lurch(tried: Attempt) {

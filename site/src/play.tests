@@ -1,5 +1,7 @@
 import test_tabs { css, wait }
-import ./page_fixtures { advice, drawn_at, headline, leaning, offset, open_game }
+import ./page_fixtures {
+  advice, drawn_at, headline, leaning, offset, open_game, slide_the_kettle, click_each,
+}
 
 with test_tabs
 
@@ -26,6 +28,8 @@ test "eating moves the food's weight to the eater" {
   tab.click("Reach for the melon")
   tab.click("Eat the melon")
   expect tab.texts(css("[data-piece=red] .weight")) == ["10"]
+  expect tab.texts(css(".climber span")) == ["weight 10", "weight 18"]
+  expect tab.attribute(css(".climber.red svg"), "aria-label") == "Ate the melon"
   expect tab.count(css("[data-piece=melon].gone")) == 1
   expect offset(tab, ".board .balance-point") == (-12 - 10 + 9 + 20, 0)
 }
@@ -64,10 +68,7 @@ test "a reload keeps finished turns, and drops half of one" {
   tab.click("Shuffle right")
   tab.reload()
   expect drawn_at(tab, "red") == (1, 0)
-  for label in ["Shuffle right", "Reach for the kettle", "Slide the kettle left"] {
-    tab.click(label)
-  }
-
+  slide_the_kettle(tab)
   tab.reload()
   expect (drawn_at(tab, "red"), drawn_at(tab, "kettle")) == ((2, 0), (2, -1))
 }
@@ -78,4 +79,55 @@ test "a saved game that's off balance gives way to a new one" {
   tab.store(:session, "breakfast", text.replace(`"straps_out":0`, `"straps_out":25`))
   tab.reload()
   expect offset(tab, ".board .balance-point") == (0, 0)
+}
+
+test "the page answers a turn, and the board takes no clicks meanwhile" {
+  tab = open_game(leaning, 0, mode: :versus(:mabel))
+  slide_the_kettle(tab)
+  expect headline(tab) == "Steady Mabel's turn"
+  always(() => tab.count(css(".square")) == 0, () => wait(1800ms))
+  wait(1s)
+  expect tab.texts(css(".climber.red p")) == ["Shuffled right and slid the kettle left."]
+  expect tab.has_text(css(".climber.blue p"), "Shuffled left and ")
+}
+
+test "Undo takes back a turn, however far the reply has got" {
+  tab = open_game(leaning, 0, mode: :versus(:doug))
+  opening = tab.screen()
+  expect tab.is_disabled("Undo")
+  slide_the_kettle(tab)
+  wait(each(0ms, 805ms, 1s, 1600ms, 3s))
+  tab.click("Undo")
+  wait(3s)
+  expect tab.screen() == opening
+}
+
+test "between friends, Undo takes back a shuffle and then one turn" {
+  tab = open_game(leaning, 0)
+  slide_the_kettle(tab)
+  click_each(tab, ["Shuffle left", "Reach for the skillet", "Slide the skillet left", "Undo"])
+  click_each(tab, ["Shuffle left", "Undo"])
+  expect headline(tab) == "Blue's turn"
+  tab.click("Undo")
+  expect headline(tab) == "Red's turn" and tab.is_disabled("Undo")
+}
+
+test "the page still takes its turn after a reload" {
+  tab = open_game(leaning, 0, mode: :versus(:doug))
+  slide_the_kettle(tab)
+  wait(1s)
+  tab.reload()
+  wait(3s)
+  expect tab.has_text(css(".climber.blue p"), "Shuffled left and ")
+}
+
+test "a new game drops the turn that the page was taking" {
+  tab = open_game(leaning, 0, mode: :versus(:doug))
+  slide_the_kettle(tab)
+  wait(1s)
+  click_each(tab, ["New game", "Blue goes first", "Steady Mabel"])
+  expect headline(tab) == "Steady Mabel's turn" and tab.is_visible("Dead level")
+  wait(3s)
+  expect headline(tab) == "Your turn, in red" and tab.is_disabled("Undo")
+  expect tab.texts(css(".climber.red p")) == ["Hasn't stirred yet."]
 }

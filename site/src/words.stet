@@ -3,11 +3,16 @@ import ./rules/attempt { Attempt }
 import ./rules/cargo { Climber }
 import ./rules/grid { Direction }
 import ./rules/layout { Point }
+import ./rules/sitting { Sitting }
 import ./rules/turn { Action, Turn }
 
-pub table name(climber: Climber) -> Str {
-  :red  => "Red"
-  :blue => "Blue"
+pub fn name(current: Sitting, climber: Climber) -> Text {
+  match (climber, current.rival()) {
+    (:red, none) => "Red"
+    (:blue, none) => "Blue"
+    (:red, some(_)) => "You"
+    (:blue, some(rival)) => rival.title
+  }
 }
 
 pub fn command(action: Action) -> Text {
@@ -33,7 +38,7 @@ pub fn report(taken: Turn) -> Text {
     :slide(thing, direction) => "slid the {thing.name} {direction.words}"
   }
 
-  "shuffled {taken.shuffle.words} and {deed}"
+  "Shuffled {taken.shuffle.words} and {deed}."
 }
 
 pub fn lean(point: Point) -> Text {

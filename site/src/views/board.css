@@ -29,3 +29,6 @@ svg {
 @container (width < 460px) {
   .weight > * { scale: 1.3 }
 }
+
+.thing { translate: 0 24px; transition: translate 0.2s, scale 0.2s }
+.thing.held { translate: 0 20px; scale: 1.18 }

@@ -64,7 +64,7 @@ view ThingPiece(thing: Thing) {
     weight={thing.weight}
     is_gone={@is_eaten}
   >
-    <g transform="translate(0 24)"><ThingArt thing={thing}/></g>
+    <g class="thing" class.held={play.held == thing}><ThingArt thing={thing}/></g>
   </Piece>
 }
 

@@ -1,13 +1,23 @@
 // Says whose turn it is, and what to do next.
+import icons { Icon }
 import ../play
+import ../rules/cargo { Climber }
 import ../words
 
-live mover = words.name(play.game.mover)
+live mover = words.name(play.current, play.game.mover)
 
-live headline = if play.loser is some(loser) {
-  "{words.name(loser.other())} wins breakfast"
-} else {
-  "{@mover}'s turn"
+fn is_you(climber: Climber) -> Bool { climber == :red and play.current.rival() is not none }
+
+fn headline() -> Text {
+  if play.loser?.other() is some(winner) {
+    return if is_you(winner) {
+      "Breakfast is yours!"
+    } else {
+      "{words.name(play.current, winner)} wins breakfast"
+    }
+  }
+
+  if is_you(play.game.mover) { "Your turn, in red" } else { "{@mover}'s turn" }
 }
 
 fn advice() -> Text {
@@ -16,6 +26,7 @@ fn advice() -> Text {
   }
 
   if play.loser is not none { return "{@mover} can't safely reach anything." }
+  if not play.can_choose { return "Looking for a way to leave you stranded…" }
   if play.shuffled is none {
     return "Shuffle one square. Keep the balance point on the green."
   }
@@ -42,8 +53,14 @@ pub view Prompt() {
 
   <section class="prompt panel {@featured.name}">
     <div role="status">
-      <h2>{@headline}</h2>
+      <h2>{headline()}</h2>
       <p class.refusal={play.refused is not none}>{advice()}</p>
     </div>
+    <button class="ghost" aria-label="Undo" disabled={not play.can_undo} on.click={play.undo()}>
+      <Icon name={icons.undo_2}/><span class="wide-only">"Undo"</span>
+    </button>
+    if play.loser is not none {
+      <button class="primary" on.click={play.play_again()}>"Play again"</button>
+    }
   </section>
 }

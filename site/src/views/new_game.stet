@@ -1,0 +1,50 @@
+// The dialog in which to choose the next game.
+import widgets/dialog
+import ../art/climber { ClimberArt, Mood }
+import ../play
+import ../rules/cargo { Climber }
+import ../rules/rivals { Rival }
+import ../rules/sitting { Mode }
+
+table portrait_mood(rival: Rival) -> Mood {
+  :doug   => :queasy
+  :mabel  => :calm
+  :ingrid => :smug
+}
+
+pub view NewGame(on.close) {
+  var does_blue_start = play.current.opening().mover == :blue
+
+  fn start(mode: Mode) {
+    play.start(mode, if @does_blue_start { :blue } else { :red })
+    on.close()
+  }
+
+  <dialog.Dialog aria-label="Choose a game" on.close={on.close()}>
+    <h2>"Who's sharing the platform?"</h2>
+    <div class="opponents">
+      for rival in Rival.all {
+        <Opponent title={rival.title} about={rival.about} on.click={start(:versus(rival))}>
+          <ClimberArt climber={:blue} mood={portrait_mood(rival)}/>
+        </Opponent>
+      }
+      <Opponent title="A friend" about="Take turns on this screen." on.click={start(:friends)}>
+        <g transform="translate(-20 -6) scale(0.75)"><ClimberArt climber={:red}/></g>
+        <g transform="translate(20 -6) scale(0.75)"><ClimberArt climber={:blue}/></g>
+      </Opponent>
+    </div>
+    <footer>
+      <label>
+        <input type="checkbox" role="switch" checked={edit @does_blue_start}/>"Blue goes first"
+      </label>
+      <button on.click={on.close()}>"Cancel"</button>
+    </footer>
+  </dialog.Dialog>
+}
+
+view Opponent(title: Str, about: Str, children: view(), ...button) {
+  <button class="tile" aria-label={title} aria-description={about} ...>
+    <svg viewBox="-48 -93 96 96" aria-hidden="true">children()</svg>
+    <span><strong>{title}</strong><small>{about}</small></span>
+  </button>
+}
