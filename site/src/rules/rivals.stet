@@ -3,9 +3,9 @@ import json { Json }
 import ./search { Depth }
 
 pub table Rival | title: Str     | depth: Depth | appetite: u8 | about: Str {
-  doug          | "Dozy Doug"    | 1            | 4            | "Easy. Barely awake, and can't resist a snack."
-  mabel         | "Steady Mabel" | 3            | 3            | "Tricky. Thinks about your reply, and her answer to it."
-  ingrid        | "Iron Ingrid"  | 5            | 2            | "Hard. Sees five turns ahead, even before coffee."
+  doug          | "Dozy Doug"    | 1            | 8            | "Easy. Barely awake, and can't resist a snack."
+  mabel         | "Steady Mabel" | 3            | 4            | "Tricky. Thinks about your reply, and her answer to it."
+  ingrid        | "Iron Ingrid"  | 5            | 1            | "Hard. Sees five turns ahead, even before coffee."
 }
 
 Rival is Json

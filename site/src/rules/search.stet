@@ -24,7 +24,7 @@ pub fn choose(game: Game, depth: Depth, appetite: u8 = 0, seed: u32 = 0) -> Turn
     invariant rulebook.is_legal(game, best)
 
     next = game.after(turn) else continue
-    var worth = -score(next, depth - 1, -unbeatable, appetite - best_score)
+    var worth = -score(next, turns.size, depth - 1, -unbeatable, appetite - best_score)
 
     // No mouthful is worth a quicker loss or a slower win.
     if turn.action is :eat(_) and worth.abs() < -stranded { worth += appetite }
@@ -36,19 +36,20 @@ pub fn choose(game: Game, depth: Depth, appetite: u8 = 0, seed: u32 = 0) -> Turn
 
 // Whether the mover can strand the other climber within `depth`, whatever they do.
 pub fn can_strand(game: Game, depth: Depth) -> Bool {
-  score(game, depth, -stranded - 1, -stranded) >= -stranded
+  score(game, 0, depth, -stranded - 1, -stranded) >= -stranded
 }
 
-// Negamax with alpha-beta pruning. Only a score between `floor` and `ceiling` is exact.
-fn score(game: Game, depth: Int, floor: Int, ceiling: Int) -> Int {
+// Negamax with alpha-beta pruning. Only a score between `floor` and `ceiling` is exact. Where the
+// search stops, it compares the mover's choices with the `last_choices` that the other climber had.
+fn score(game: Game, last_choices: Int, depth: Int, floor: Int, ceiling: Int) -> Int {
   turns = game.safe_turns()
   if turns.is_empty() { return stranded - depth }
-  if depth == 0 { return turns.size }
+  if depth == 0 { return turns.size - last_choices }
 
   var best = floor
   for turn in turns {
     next = game.after(turn) else panic("a safe turn can be played")
-    best = max(best, -score(next, depth - 1, -ceiling, -best))
+    best = max(best, -score(next, turns.size, depth - 1, -ceiling, -best))
     if best >= ceiling { break }
   }
 

@@ -1,14 +1,15 @@
 import ./fixtures { played, random_game }
 
 // The same scores, with nothing pruned.
-fn plain_score(game: Game, depth: Int) -> Int {
+fn plain_score(game: Game, last_choices: Int, depth: Int) -> Int {
   turns = game.safe_turns()
-  if depth == 0 and not turns.is_empty() { return turns.size }
-  turns.map(turn => -plain_score(played(game, turn), depth - 1)).max() else (-1000 - depth)
+  if depth == 0 and not turns.is_empty() { return turns.size - last_choices }
+  turns.map(turn => -plain_score(played(game, turn), turns.size, depth - 1)).max()
+    else (-1000 - depth)
 }
 
 fn plain_worth(game: Game, turn: Turn, depth: Int, appetite: Int) -> Int {
-  worth = -plain_score(played(game, turn), depth - 1)
+  worth = -plain_score(played(game, turn), game.safe_turns().size, depth - 1)
   if turn.action is :eat(_) and -1000 < worth < 1000 { worth + appetite } else { worth }
 }
 
@@ -18,7 +19,7 @@ test "the chosen turn is as good as any that a search without pruning finds" {
     best = game.safe_turns().map(turn => plain_worth(game, turn, depth, appetite)).max()
     chosen = choose(game, depth, appetite: appetite, seed: seed)
     expect chosen.map(turn => plain_worth(game, turn, depth, appetite)) == best
-    expect can_strand(game, depth) == (plain_score(game, depth) >= 1000)
+    expect can_strand(game, depth) == (plain_score(game, 0, depth) >= 1000)
   }
 }
 
