@@ -49,6 +49,7 @@ body { background: #1e1830 }
 
 .table { display: grid; grid-template-columns: minmax(0, 6fr) minmax(0, 7fr); gap: 0.75rem; align-items: start }
 .watching, .playing { display: grid; grid-template-columns: minmax(0, 1fr); gap: 0.75rem }
+.watching { position: sticky; top: 0.75rem }
 .panel { padding: 0.75rem 1rem; border-radius: var(--panel-radius); background: var(--card) }
 
 .tile {

@@ -1,7 +1,9 @@
 import icons { Icon }
+import ./play
 import ./views/board { Board }
 import ./views/climbers { Climbers }
 import ./views/gauge { Gauge }
+import ./views/inquest { Inquest }
 import ./views/new_game { NewGame }
 import ./views/prompt { Prompt }
 import ./views/side_view { SideView }
@@ -18,6 +20,7 @@ view Page() {
       <div class="playing">
         <Prompt/>
         <Board/>
+        if play.loser is not none { <Inquest/> }
         <Climbers/>
       </div>
     </main>
