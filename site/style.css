@@ -65,6 +65,7 @@ body { background: #1e1830 }
 }
 
 .tile:hover { border-color: var(--going) }
+.conquered { color: var(--safe); white-space: nowrap }
 .tile small { display: block; color: var(--muted-foreground); font-weight: 400 }
 
 @media (prefers-reduced-motion: reduce) {

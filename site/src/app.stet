@@ -6,9 +6,10 @@ import ./views/gauge { Gauge }
 import ./views/inquest { Inquest }
 import ./views/new_game { NewGame }
 import ./views/prompt { Prompt }
+import ./views/puzzle_list { PuzzleList }
 import ./views/side_view { SideView }
 
-type Popup = closed | new_game
+type Popup = closed | new_game | puzzles
 
 var popup = Popup.closed
 
@@ -24,6 +25,7 @@ view Page() {
         <Climbers/>
       </div>
     </main>
+    if @popup == :puzzles { <PuzzleList on.close={@popup = :closed}/> }
     if @popup == :new_game { <NewGame on.close={@popup = :closed}/> }
   </div>
 }
@@ -37,6 +39,9 @@ view Masthead() {
     <nav aria-label="Game">
       <button class="ghost" on.click={@popup = :new_game}>
         <Icon name={icons.tent}/>"New game"
+      </button>
+      <button class="ghost" on.click={@popup = :puzzles}>
+        <Icon name={icons.puzzle}/>"Puzzles"
       </button>
     </nav>
   </header>

@@ -1,6 +1,7 @@
 // The game that's on the page, and the turn that's being put together.
 import storage
 import worker
+import ./logbook
 import ./rules/attempt { Attempt }
 import ./rules/cargo { Climber, Thing }
 import ./rules/deal { deal }
@@ -79,8 +80,9 @@ pub fn undo() {
   if @current.undone() is some(earlier) { show(earlier) }
 }
 
-pub fn start(mode: Mode, first: Climber) {
-  show(Sitting { mode, game: deal(random_seed(), first) })
+pub fn start(mode: Mode, first: Climber = :red) {
+  opening = if mode is :puzzle(puzzle) { puzzle.game() } else { deal(random_seed(), first) }
+  show(Sitting { mode, game: opening })
 }
 
 pub fn play_again() { start(@current.mode, @current.opening().mover) }
@@ -101,7 +103,7 @@ task take_rivals_turn {
 }
 
 // The search runs in a worker if one can be had, so that the platform keeps swinging meanwhile.
-fn think(take position: Game, depth: Depth, appetite: u8) -> Turn? {
+fn think(position: Game, depth: Depth, appetite: u8) -> Turn? {
   seed = random_seed()
   found = await worker.run(() => search.choose(position, depth, appetite: appetite, seed: seed))
   found else search.choose(position, depth, appetite: appetite, seed: seed)
@@ -115,7 +117,9 @@ action lurch(tried: Attempt) {
 }
 
 fn finish_turn(taken: Turn) {
-  if @current.after(taken) is some(next) { show(next) }
+  next = @current.after(taken) else return
+  show(next)
+  if next.is_conquered() { logbook.record(next.mode) }
 }
 
 fn show(next: Sitting) {

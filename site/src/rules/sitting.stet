@@ -2,10 +2,11 @@
 import json { Json }
 import ./cargo { Climber }
 import ./game { Game }
+import ./puzzles { Puzzle }
 import ./rivals { Rival }
 import ./turn { Turn }
 
-pub type Mode = versus(Rival) | friends
+pub type Mode = versus(Rival) | friends | puzzle(Puzzle)
 Mode is Json
 
 pub data Step is Json { from: Game, turn: Turn }
@@ -16,6 +17,7 @@ pub fn Sitting.rival(self) -> Rival? {
   match @mode {
     :versus(rival) => rival
     :friends => none
+    :puzzle(_) => :ingrid
   }
 }
 
@@ -36,4 +38,20 @@ pub fn Sitting.opening(self) -> Game { @steps.first()?.from else @game }
 
 pub fn Sitting.last_turn(self, climber: Climber) -> Turn? {
   @steps.last_where(step => step.from.mover == climber)?.turn
+}
+
+// How many of a puzzle's turns Red has yet to take. The game goes on when they've run out.
+pub fn Sitting.turns_left(self, puzzle: Puzzle) -> Int {
+  puzzle.turns - @steps.count(step => step.from.mover == :red)
+}
+
+// Whether the rival has been beaten, or the puzzle solved.
+pub fn Sitting.is_conquered(self) -> Bool {
+  if @game.loser() != :blue { return false }
+
+  match @mode {
+    :versus(_) => true
+    :friends => false
+    :puzzle(puzzle) => @turns_left(puzzle) >= 0
+  }
 }

@@ -1,6 +1,7 @@
 // The dialog in which to choose the next game.
 import widgets/dialog
 import ../art/climber { ClimberArt, Mood }
+import ../logbook
 import ../play
 import ../rules/cargo { Climber }
 import ../rules/rivals { Rival }
@@ -24,7 +25,12 @@ pub view NewGame(on.close) {
     <h2>"Who's sharing the platform?"</h2>
     <div class="opponents">
       for rival in Rival.all {
-        <Opponent title={rival.title} about={rival.about} on.click={start(:versus(rival))}>
+        <Opponent
+          title={rival.title}
+          about={rival.about}
+          is_beaten={logbook.has(:versus(rival))}
+          on.click={start(:versus(rival))}
+        >
           <ClimberArt climber={:blue} mood={portrait_mood(rival)}/>
         </Opponent>
       }
@@ -42,9 +48,13 @@ pub view NewGame(on.close) {
   </dialog.Dialog>
 }
 
-view Opponent(title: Str, about: Str, children: view(), ...button) {
+view Opponent(title: Str, about: Str, is_beaten: Bool = false, children: view(), ...button) {
   <button class="tile" aria-label={title} aria-description={about} ...>
     <svg viewBox="-48 -93 96 96" aria-hidden="true">children()</svg>
-    <span><strong>{title}</strong><small>{about}</small></span>
+    <span>
+      <strong>{title}</strong>
+      if is_beaten { <span class="conquered">" ✓ Beaten"</span> }
+      <small>{about}</small>
+    </span>
   </button>
 }

@@ -9,15 +9,21 @@ live mover = words.name(play.current, play.game.mover)
 fn is_you(climber: Climber) -> Bool { climber == :red and play.current.rival() is not none }
 
 fn headline() -> Text {
-  if play.loser?.other() is some(winner) {
-    return if is_you(winner) {
-      "Breakfast is yours!"
-    } else {
-      "{words.name(play.current, winner)} wins breakfast"
-    }
+  if play.loser is some(loser) { return result_for(loser.other()) }
+  if not is_you(play.game.mover) { return "{@mover}'s turn" }
+  :puzzle(puzzle) = play.current.mode else return "Your turn, in red"
+  left = play.current.turns_left(puzzle)
+  if left <= 0 { return "She got away. Play on?" }
+  "{puzzle.title}: win in {left.with_noun("turn", "turns")}"
+}
+
+fn result_for(winner: Climber) -> Text {
+  if not is_you(winner) { return "{words.name(play.current, winner)} wins breakfast" }
+  if play.current.mode is :puzzle(_) {
+    return if play.current.is_conquered() { "Solved!" } else { "A win, but there's a quicker one" }
   }
 
-  if is_you(play.game.mover) { "Your turn, in red" } else { "{@mover}'s turn" }
+  "Breakfast is yours!"
 }
 
 fn advice() -> Text {
@@ -59,8 +65,23 @@ pub view Prompt() {
     <button class="ghost" aria-label="Undo" disabled={not play.can_undo} on.click={play.undo()}>
       <Icon name={icons.undo_2}/><span class="wide-only">"Undo"</span>
     </button>
-    if play.loser is not none {
-      <button class="primary" on.click={play.play_again()}>"Play again"</button>
-    }
+    <Onward/>
   </section>
+}
+
+// The button that leads on from a finished game, or from a puzzle whose turns have run out.
+view Onward() {
+  if play.current.mode is :puzzle(puzzle) {
+    if not play.current.is_conquered() {
+      if play.loser is not none or play.current.turns_left(puzzle) <= 0 {
+        <button class="primary" on.click={play.play_again()}>"Try again"</button>
+      }
+    } else if puzzle.next() is some(next) {
+      <button class="primary" on.click={play.start(:puzzle(next))}>"Next puzzle"</button>
+    } else {
+      <button class="primary" on.click={play.start(:versus(:ingrid))}>"Play Ingrid"</button>
+    }
+  } else if play.loser is not none {
+    <button class="primary" on.click={play.play_again()}>"Play again"</button>
+  }
 }

@@ -1,0 +1,53 @@
+import test_tabs { BrowserTab, css, open_tab, wait }
+import ../page_fixtures { advice, click_each, headline, open_game }
+
+with test_tabs
+
+fn open_puzzle(title: Str) -> BrowserTab {
+  tab = open_tab("/")
+  tab.click("Puzzles")
+  tab.click(css(".tile strong", text: title))
+  tab
+}
+
+const solution: List<Str> = ["Shuffle left", "Reach for the pancakes", "Eat the pancakes"]
+
+test "a solved puzzle is ticked in every tab, and leads to the next" {
+  tab = open_puzzle("One more bite")
+  expect headline(tab) == "One more bite: win in 1 turn"
+  click_each(tab, solution)
+  expect headline(tab) == "Solved!"
+  expect advice(tab) == "Iron Ingrid can't safely reach anything."
+  tab.click("Next puzzle")
+  expect headline(tab) == "Pass the kettle: win in 1 turn"
+
+  other = open_tab("/")
+  other.click("Puzzles")
+  expect other.texts(css(".tile:has(.conquered) strong")) == ["One more bite"]
+}
+
+test "a puzzle counts down the turns that are left" {
+  tab = open_puzzle("Hard cheese")
+  expect headline(tab) == "Hard cheese: win in 2 turns"
+  click_each(tab, ["Shuffle right", "Reach for the cheese", "Eat the cheese"])
+  wait(3s)
+  expect headline(tab) == "Hard cheese: win in 1 turn"
+}
+
+test "running out of a puzzle's turns isn't a loss" {
+  tab = open_game("l.e.d.p ..k.s.. .R...B. ..u.m.. c.....b", 0, mode: :puzzle(:first_light))
+  click_each(tab, ["Shuffle right", "Reach for the kettle", "Slide the kettle left"])
+  wait(3s)
+  expect headline(tab) == "She got away. Play on?"
+  expect tab.count(css(".choice")) > 0
+  tab.click("Try again")
+  expect headline(tab) == "First light: win in 1 turn"
+}
+
+test "a win marks just that rival as beaten" {
+  tab = open_game("...keud sl..... .....Rm ..b.p.. ..B....", 13, mode: :versus(:mabel))
+  click_each(tab, solution)
+  expect headline(tab) == "Breakfast is yours!"
+  tab.click("New game")
+  expect tab.texts(css(".tile:has(.conquered) strong")) == ["Steady Mabel"]
+}
