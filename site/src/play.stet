@@ -6,6 +6,7 @@ import ./rules/attempt { Attempt }
 import ./rules/cargo { Climber, Thing }
 import ./rules/deal { deal }
 import ./rules/game { Game }
+import ./rules/rivals { Rival }
 import ./rules/search { Depth }
 import ./rules/sitting { Mode, Sitting }
 import ./rules/turn { Turn, things_in_reach }
@@ -23,6 +24,8 @@ pub var refused: Attempt? = none
 
 // The attempt that the pointer or the focus is on.
 pub var previewed: Attempt? = none
+
+pub var hint: Turn? = none
 
 pub live current = @saved.value
 pub live game = @current.game
@@ -102,6 +105,14 @@ task take_rivals_turn {
   finish_turn(chosen)
 }
 
+// Finds the turn that the strongest rival would take.
+pub action ask_for_hint() {
+  skip if running
+
+  clear_turn()
+  @hint = await think(@game, Rival.ingrid.depth, 0)
+}
+
 // The search runs in a worker if one can be had, so that the platform keeps swinging meanwhile.
 fn think(position: Game, depth: Depth, appetite: u8) -> Turn? {
   seed = random_seed()
@@ -124,6 +135,8 @@ fn finish_turn(taken: Turn) {
 
 fn show(next: Sitting) {
   clear_turn()
+  ask_for_hint.stop()
+  @hint = none
   @saved.set(next)
 }
 

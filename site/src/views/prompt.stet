@@ -33,6 +33,10 @@ fn advice() -> Text {
 
   if play.loser is not none { return "{@mover} can't safely reach anything." }
   if not play.can_choose { return "Looking for a way to leave you stranded…" }
+  if play.hint is some(hint) and (play.shuffled?.shuffle else hint.shuffle) == hint.shuffle {
+    return "Hint: shuffle {hint.shuffle.words}. {words.command(hint.action)}."
+  }
+
   if play.shuffled is none {
     return "Shuffle one square. Keep the balance point on the green."
   }
@@ -62,6 +66,17 @@ pub view Prompt() {
       <h2>{headline()}</h2>
       <p class.refusal={play.refused is not none}>{advice()}</p>
     </div>
+    if play.loser is none {
+      <button
+        class="ghost"
+        aria-label="Hint"
+        aria-busy={play.ask_for_hint.running}
+        disabled={not play.can_choose}
+        on.click={play.ask_for_hint()}
+      >
+        <Icon name={icons.lightbulb}/><span class="wide-only">"Hint"</span>
+      </button>
+    }
     <button class="ghost" aria-label="Undo" disabled={not play.can_undo} on.click={play.undo()}>
       <Icon name={icons.undo_2}/><span class="wide-only">"Undo"</span>
     </button>

@@ -51,3 +51,24 @@ test "a win marks just that rival as beaten" {
   tab.click("New game")
   expect tab.texts(css(".tile:has(.conquered) strong")) == ["Steady Mabel"]
 }
+
+test "following the hints solves a puzzle" {
+  tab = open_puzzle("Hard cheese")
+  for _ in 0..2 {
+    expect tab.count(css(".hinted")) == 0
+    tab.click("Hint")
+    wait(100ms)
+    expect advice(tab).starts_with("Hint: shuffle ")
+    for _ in 0..3 { tab.click(css(".hinted")) }
+    wait(2s)
+  }
+
+  expect headline(tab) == "Solved!"
+}
+
+test "a hint that comes after the turn has been taken is dropped" {
+  tab = open_puzzle("Hard cheese")
+  click_each(tab, ["Hint", "Shuffle right", "Reach for the cheese", "Eat the cheese"])
+  wait(3s)
+  expect advice(tab).starts_with("Shuffle one square")
+}

@@ -49,6 +49,12 @@ small { position: absolute; bottom: 0; color: #6b5844; font-size: 0.5em; line-he
 .reachable:hover, .reachable[aria-pressed="true"] { background: color-mix(in srgb, var(--kit) 25%, transparent) }
 .targets:has([aria-pressed="true"]) [aria-pressed="false"]:not(:hover, :focus-visible) { opacity: 0.35 }
 
+.hinted { outline: 0.6cqw solid #8b45e0; animation: beckon 0.7s ease-in-out infinite alternate }
+
+@keyframes beckon {
+  to { outline-offset: -0.8cqw }
+}
+
 @keyframes appear {
   from { scale: 0.6; opacity: 0 }
 }

@@ -23,12 +23,21 @@ pub view Targets() {
   </div>
 }
 
+fn is_hinted(tried: Attempt) -> Bool {
+  hint = play.hint else return false
+  tried.shuffle == hint.shuffle and (tried.action is none or tried.action == hint.action)
+}
+
 view ThingTarget(thing: Thing) {
   live is_useful = play.actions.any(tried => tried.action?.thing() == thing and tried.is_safe())
 
   <SquareButton
     square={play.settled.square(thing)}
     class="reachable"
+    class.hinted={
+      play.held != thing
+        and play.actions.any(tried => is_hinted(tried) and tried.action?.thing() == thing)
+    }
     class.useless={not @is_useful}
     aria-label="Reach for the {thing.name}"
     aria-pressed={play.held == thing}
@@ -53,6 +62,7 @@ view ChoiceTarget(tried: Attempt) {
     square={@square}
     class="choice"
     class.unsafe={not tried.is_safe()}
+    class.hinted={is_hinted(tried)}
     class.dead-end={@is_dead_end}
     aria-label="{words.choice(tried)}{@warning}"
     on.click={play.choose(tried)}
