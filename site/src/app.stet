@@ -1,20 +1,22 @@
 import icons { Icon }
+import ./keys
 import ./play
 import ./views/board { Board }
 import ./views/climbers { Climbers }
 import ./views/gauge { Gauge }
+import ./views/help { Help }
 import ./views/inquest { Inquest }
 import ./views/new_game { NewGame }
 import ./views/prompt { Prompt }
 import ./views/puzzle_list { PuzzleList }
 import ./views/side_view { SideView }
 
-type Popup = closed | new_game | puzzles
+type Popup = closed | new_game | puzzles | help
 
 var popup = Popup.closed
 
 view Page() {
-  <div class="page dark">
+  <div class="page dark" on.keydown={keys.press(event)}>
     <Masthead/>
     <main class="table">
       <div class="watching"><SideView/><Gauge/></div>
@@ -25,6 +27,7 @@ view Page() {
         <Climbers/>
       </div>
     </main>
+    if @popup == :help { <Help on.close={@popup = :closed}/> }
     if @popup == :puzzles { <PuzzleList on.close={@popup = :closed}/> }
     if @popup == :new_game { <NewGame on.close={@popup = :closed}/> }
   </div>
@@ -43,6 +46,7 @@ view Masthead() {
       <button class="ghost" on.click={@popup = :puzzles}>
         <Icon name={icons.puzzle}/>"Puzzles"
       </button>
+      <button class="ghost" on.click={@popup = :help}><Icon name={icons.book_open}/>"Rules"</button>
     </nav>
   </header>
 }

@@ -12,6 +12,15 @@ pub data Attempt { shuffle: Direction, action: Action?, layout: Layout, patch: P
 
 pub fn Attempt.is_safe(self) -> Bool { @patch.holds(@layout.balance()) }
 
+// The way that its last part goes, or none if that's eating.
+pub fn Attempt.direction(self) -> Direction? {
+  match @action {
+    none => @shuffle
+    some(:slide(_, direction)) => direction
+    some(:eat(_)) => none
+  }
+}
+
 // The edge that it would tip over, and by how many notches.
 pub fn Attempt.overshoot(self) -> (Direction, Int) {
   claim (result.1 > 0) == not @is_safe()

@@ -71,15 +71,14 @@ view ChoiceTarget(tried: Attempt) {
     on.focus={play.preview(tried)}
     on.blur={play.preview(none)}
   >
-    if tried.action is some(:eat(_)) {
+    if tried.direction() is some(way) {
+      <span class="disc to-{way.name}">
+        <Icon name={if tried.is_safe() { icons.arrow_up } else { icons.x }}/>
+      </span>
+    } else {
       <span class="disc mouthful">
         <Icon name={if tried.is_safe() { icons.utensils } else { icons.x }}/>"Eat"
       </span>
-    } else if tried.is_safe() {
-      way = if tried.action is some(:slide(_, direction)) { direction } else { tried.shuffle }
-      <span class="disc to-{way.name}"><Icon name={icons.arrow_up}/></span>
-    } else {
-      <span class="disc"><Icon name={icons.x}/></span>
     }
     if @is_dead_end { <small>"dead end"</small> }
   </SquareButton>

@@ -1,0 +1,51 @@
+// Playing by keyboard.
+import widgets/shortcuts { Command }
+import ./play
+import ./rules/grid { Direction }
+
+pub type Order = go(Direction) | next_thing | eat | undo | hint
+
+pub const commands: List<Command<Order>> = [
+  Command { id: Order.go(:left), label: "Shuffle or slide left", keys: "left" },
+  Command { id: Order.go(:right), label: "Shuffle or slide right", keys: "right" },
+  Command { id: Order.go(:wall), label: "Shuffle or slide toward the wall", keys: "up" },
+  Command { id: Order.go(:drop), label: "Shuffle or slide toward the drop", keys: "down" },
+  Command { id: Order.next_thing, label: "Reach for the next thing", keys: "r" },
+  Command { id: Order.eat, label: "Eat it", keys: "e" },
+  Command { id: Order.undo, label: "Undo", keys: "u" },
+  Command { id: Order.hint, label: "Hint", keys: "h" },
+]
+
+var listener = shortcuts.Listener()
+
+live available = commands.filter(command => play.loser is none or command.id == :undo)
+
+pub fn press(event: KeyEvent) {
+  order = @listener.press(event, @available) else return
+
+  // A key that's held down would otherwise go on into the next climber's turn.
+  if event.repeat { return }
+  if play.can_choose or order == :undo { obey(order) }
+}
+
+fn obey(order: Order) {
+  match order {
+    :go(direction) => choose_by(direction)
+    :eat => choose_by(none)
+    :next_thing => hold_next()
+    :undo => play.undo()
+    :hint => play.ask_for_hint()
+  }
+}
+
+fn choose_by(direction: Direction?) {
+  if play.choices.first_where(tried => tried.direction() == direction) is some(tried) {
+    play.choose(tried)
+  }
+}
+
+fn hold_next() {
+  after_held = play.reachable.find_where(thing => thing == play.held).map(at => at + 1) else 0
+  thing = (play.reachable.get(after_held) else play.reachable.first()) else return
+  if thing != play.held { play.hold(thing) }
+}

@@ -1,0 +1,41 @@
+import test_tabs { BrowserTab, css }
+import ./page_fixtures { headline, leaning, open_game }
+
+with test_tabs
+
+fn press_each(tab: BrowserTab, keys: Str) {
+  for key in keys.words() { tab.press(key) }
+}
+
+test "whole turns can be taken by keyboard" {
+  tab = open_game(leaning, 0)
+  press_each(tab, "right r r r left")
+  press_each(tab, "left r r u left r up")
+  expect tab.texts(css(".climber p")) == [
+    "Shuffled right and slid the kettle left.",
+    "Shuffled left and slid the skillet toward the wall.",
+  ]
+}
+
+test "E eats only food that's held" {
+  tab = open_game("....... ....m.. sk.BR.u", 0)
+  press_each(tab, "e r right e r e")
+  expect headline(tab) == "Red's turn"
+  press_each(tab, "r e")
+  expect tab.texts(css(".climber.red p")) == ["Shuffled right and ate the melon."]
+}
+
+test "the keys can't move the page's climber" {
+  tab = open_game(leaning, 0, mode: :versus(:doug))
+  press_each(tab, "right r left left r up")
+  expect tab.texts(css(".climber.blue p")) == ["Hasn't stirred yet."]
+  expect tab.is_visible("Leaning 13 right and 6 toward the drop")
+}
+
+test "the keys leave the game alone while the rules are open" {
+  tab = open_game(leaning, 0)
+  tab.click("Rules")
+  tab.press("right")
+  tab.click("Let's eat")
+  expect tab.is_visible("Leaning 12 right and 6 toward the drop")
+}
