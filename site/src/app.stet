@@ -1,6 +1,7 @@
 import icons { Icon }
 import ./keys
 import ./play
+import ./sounds
 import ./views/board { Board }
 import ./views/climbers { Climbers }
 import ./views/gauge { Gauge }
@@ -47,6 +48,13 @@ view Masthead() {
         <Icon name={icons.puzzle}/>"Puzzles"
       </button>
       <button class="ghost" on.click={@popup = :help}><Icon name={icons.book_open}/>"Rules"</button>
+      <button
+        class="ghost icon"
+        aria-label={if sounds.is_on { "Mute" } else { "Unmute" }}
+        on.click={sounds.toggle()}
+      >
+        <Icon name={if sounds.is_on { icons.volume_2 } else { icons.volume_x }}/>
+      </button>
     </nav>
   </header>
 }

@@ -10,6 +10,7 @@ import ./rules/rivals { Rival }
 import ./rules/search { Depth }
 import ./rules/sitting { Mode, Sitting }
 import ./rules/turn { Turn, things_in_reach }
+import ./sounds { Sound }
 
 // Each tab has a game of its own, which outlasts a reload.
 var first_sitting = Sitting { mode: :versus(:doug), game: deal(random_seed(), :red) }
@@ -63,6 +64,7 @@ pub fn choose(take tried: Attempt) {
   if tried.action is some(action) { return finish_turn(Turn { shuffle: tried.shuffle, action }) }
   clear_turn()
   @shuffled = tried
+  sounds.make(:shuffle)
 }
 
 // Picks a thing up, or puts it down if it's the one that's held.
@@ -99,6 +101,7 @@ task take_rivals_turn {
   await sleep(800ms)
   chosen = await think(@game, rival.depth, rival.appetite) else return
   @shuffled = attempt.of_shuffle(@game, chosen.shuffle)
+  sounds.make(:shuffle)
   await sleep(600ms)
   @held = chosen.action.thing()
   await sleep(500ms)
@@ -124,6 +127,7 @@ action lurch(tried: Attempt) {
   restart if running
 
   @refused = tried
+  sounds.make(:creak)
   await sleep(1200ms)
 }
 
@@ -131,6 +135,15 @@ fn finish_turn(taken: Turn) {
   next = @current.after(taken) else return
   show(next)
   if next.is_conquered() { logbook.record(next.mode) }
+  sounds.make(sound_of(taken, next))
+}
+
+fn sound_of(taken: Turn, next: Sitting) -> Sound {
+  if next.game.loser() is some(loser) {
+    return if next.is_person(loser.other()) { :victory } else { :defeat }
+  }
+
+  if taken.action is :eat(_) { :munch } else { :slide }
 }
 
 fn show(next: Sitting) {
