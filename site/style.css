@@ -12,7 +12,7 @@
 }
 
 /* It's always just before sunrise here, whatever the device prefers. */
-body { background: #1e1830 }
+html, body { background: #1e1830 }
 
 .page {
   --background: #1e1830;
@@ -44,8 +44,9 @@ body { background: #1e1830 }
 
 .masthead { display: flex; align-items: center; gap: 0.25rem; padding-block: 0.6rem }
 .masthead hgroup { display: flex; flex: 1; flex-flow: row wrap; align-items: baseline; gap: 0 1rem }
+.masthead nav { display: flex }
 .masthead p { margin: 0; color: var(--muted-foreground); font-size: 0.9rem }
-.masthead h1 { margin: 0; font-size: clamp(1.1rem, 4.6vw, 1.9rem); font-style: italic }
+.masthead h1 { margin: 0; font-size: clamp(1.5rem, 3vw, 1.9rem); font-style: italic }
 
 .table { display: grid; grid-template-columns: minmax(0, 6fr) minmax(0, 7fr); gap: 0.75rem; align-items: start }
 .watching, .playing { display: grid; grid-template-columns: minmax(0, 1fr); gap: 0.75rem }
@@ -67,6 +68,18 @@ body { background: #1e1830 }
 .tile:hover { border-color: var(--going) }
 .conquered { color: var(--safe); white-space: nowrap }
 .tile small { display: block; color: var(--muted-foreground); font-weight: 400 }
+
+@media (width < 46rem) {
+  .page { padding-inline: 0.5rem }
+  .masthead { flex-direction: column; align-items: stretch; padding-bottom: 0.25rem }
+  .masthead hgroup { justify-content: center }
+  .masthead nav { justify-content: space-between }
+
+  .table { grid-template-columns: minmax(0, 1fr); gap: 0.5rem }
+  .watching, .playing { display: contents }
+  .gauge { order: 1 }
+  .inquest, .climbers { order: 2 }
+}
 
 @media (prefers-reduced-motion: reduce) {
   *, ::before { animation: none !important; transition: none !important }

@@ -12,7 +12,8 @@ pub const leaning = """
   ..m....
   """
 
-// Opens the page on a saved game, in which it's Red's turn.
+// Opens the page on a saved game, in which it's Red's turn. It's muted, since only a real browser
+// has sound, and the simulated one is quicker.
 pub fn open_game(rows: Str, straps_out: Size, mode: Mode = :friends) -> BrowserTab {
   tab = open_tab("/")
   tab.store(:session, "breakfast", json.encode(Sitting {
@@ -20,6 +21,7 @@ pub fn open_game(rows: Str, straps_out: Size, mode: Mode = :friends) -> BrowserT
     game: red_to_move(rows, straps_out),
   }))
 
+  tab.store(:local, "sound", "false")
   tab.reload()
   tab
 }

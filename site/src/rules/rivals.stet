@@ -4,7 +4,7 @@ import ./search { Depth }
 
 pub table Rival | title: Str     | depth: Depth | appetite: u8 | about: Str {
   doug          | "Dozy Doug"    | 1            | 8            | "Easy. Barely awake, and can't resist a snack."
-  mabel         | "Steady Mabel" | 3            | 4            | "Tricky. Thinks about your reply, and her answer to it."
+  mabel         | "Steady Mabel" | 3            | 4            | "Tricky. Always has an answer ready."
   ingrid        | "Iron Ingrid"  | 5            | 1            | "Hard. Sees five turns ahead, even before coffee."
 }
 

@@ -20,7 +20,7 @@ pub view Board() {
       <g transform="scale({notch})"><PatchArea/></g>
       for thing in Thing.all { <ThingPiece thing={thing}/> }
       for climber in Climber.all { <ClimberPiece climber={climber}/> }
-      <g transform="scale({notch})"><BalanceMark radius={3.6}/></g>
+      <g transform="scale({notch})"><BalanceMark radius={2.9}/></g>
     </svg>
     if play.can_choose { <Targets/> }
   </div>

@@ -26,3 +26,7 @@ p { margin: 0.45rem 0 0; color: var(--muted-foreground); font-size: 0.85rem; lin
 .room { fill: var(--muted-foreground); font-size: 3px; text-anchor: middle }
 .notches { fill: var(--foreground); font-size: 4.6px; font-weight: 700 }
 .over .notches { fill: var(--unsafe) }
+
+@media (width < 32rem), (46rem <= width < 62rem) {
+  .gauge { grid-template-columns: minmax(0, 1fr); gap: 0.25rem; padding: 0.4rem 1rem 0.75rem }
+}

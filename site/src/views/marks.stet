@@ -20,7 +20,7 @@ pub view PatchBox(patch: Patch, ...rect) {
 
 // The patch's outline is drawn again with the point, since pieces may be standing on it.
 pub view BalanceMark(radius: F64) {
-  <PatchBox class="patch-outline" patch={play.game.next_patch()}/>
+  <PatchBox class="patch-outline" patch={play.game.patch()}/>
   <g class="balance-point" style.translate="{play.balance.x}px {play.balance.y}px">
     <g transform="scale({radius})">
       <circle r="1.3" fill="#fff"/>

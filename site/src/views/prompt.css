@@ -13,3 +13,10 @@
 h2 { margin: 0; font-size: 1.4rem; line-height: 1.25 }
 p { margin: 0; font-size: 0.95rem; line-height: 1.3 }
 .refusal { color: #ffd27a; font-weight: 600 }
+
+@media (width < 60rem) {
+  .prompt { flex-wrap: wrap; align-content: start; gap: 0 0.2rem; min-height: 6rem; padding-inline: 0.75rem }
+  [role="status"] { display: contents }
+  h2 { flex: 1; font-size: 1.1rem; line-height: 1.1 }
+  p { order: 1; width: 100%; font-size: 0.9rem }
+}

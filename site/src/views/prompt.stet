@@ -38,7 +38,7 @@ fn advice() -> Text {
   }
 
   if play.shuffled is none {
-    return "Shuffle one square. Keep the balance point on the green."
+    return "Shuffle one square. Keep the balance point in the safe patch."
   }
 
   if play.reachable.is_empty() { return "Nothing is in reach from here. Shuffle back." }

@@ -108,7 +108,7 @@ view Tent() {
 
 view Deck() {
   live rim = outline(-half_width, -half_depth, half_width, half_depth)
-  live safe = play.game.next_patch()
+  live safe = play.game.patch()
 
   <polygon points={@rim} fill="#fbf0d9"/>
   for square in all_squares key (square.x, square.y) {
