@@ -10,6 +10,7 @@ import ../rules/grid { Direction, all_squares, last_column, last_row }
 import ../rules/patch { next_strap, times_let_out }
 import ../sway { Figure, Spot }
 import ../words
+import ./chatter
 import ./moods { mood_of }
 
 const anchor = Spot { x: 300.0, y: 46.0 }
@@ -88,6 +89,7 @@ pub view SideView() {
         />
       </g>
       <EndOn/>
+      <Speech/>
     </svg>
     <figcaption>{words.lean(play.balance)}</figcaption>
   </figure>
@@ -155,6 +157,14 @@ view Passenger(figure: Figure) {
       </g>
     }
   </g>
+}
+
+view Speech() {
+  remark = chatter.remark() else return
+  speaker = @motion.figures.first_where(it => it.load == :climber(remark.speaker)) else return
+  foot = project(speaker.spot.x, speaker.spot.y)
+
+  <chatter.Bubble text={remark.text} x={foot.x} y={foot.y - 94.0} room={600.0}/>
 }
 
 // A tilt toward the wall or the drop is hard to judge from the front, so this shows it end on.

@@ -1,5 +1,5 @@
 import test_tabs { BrowserTab, css, wait }
-import ../page_fixtures { leaning, open_game }
+import ../page_fixtures { leaning, open_game, slide_the_kettle }
 
 with test_tabs
 
@@ -30,4 +30,14 @@ test "it tilts the other ways too" {
   left = open_game("....... ....... sk.BRu.", 0)
   expect slope(left) == "-6.0"
   expect left.is_visible("Leaning 10 left")
+}
+
+test "a climber remarks on a turn until the next one begins" {
+  tab = open_game(leaning, 0)
+  slide_the_kettle(tab)
+  expect tab.texts(css(".bubble")) == ["Tea? Come and get it."]
+  tab.click("Shuffle toward the drop (unsafe)")
+  expect tab.texts(css(".bubble")) == ["Back! Back! BACK!"]
+  tab.click("Shuffle left")
+  expect tab.count(css(".bubble")) == 0
 }
