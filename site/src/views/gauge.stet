@@ -57,7 +57,9 @@ view Preview() {
 }
 
 view Room(edge: Direction) {
-  live notches = play.game.next_patch().room(play.balance, edge)
+  // An unsafe shuffle is measured from the amber's edge, as it is in the words that refuse it.
+  live limits = play.lurching?.patch else play.game.next_patch()
+  live notches = @limits.room(play.balance, edge)
   live at = label_position(edge)
 
   <text class="room" class.over={@notches < 0} x={@at.0} y={@at.1}>

@@ -1,5 +1,5 @@
 import test_tabs { css }
-import ../page_fixtures { leaning, open_game }
+import ../page_fixtures { advice, leaning, open_game }
 
 with test_tabs
 
@@ -28,4 +28,11 @@ test "pointing at a choice shows where the point would go" {
   expect ["cx", "cy"].filter_map(name => tab.attribute(css(".preview circle"), name)) == ["18", "6"]
   tab.click("Shuffle right")
   expect tab.count(css(".preview")) == 0
+}
+
+test "the close-up agrees with the words that refuse a shuffle" {
+  tab = open_game(leaning, 13)
+  tab.click("The shuffle itself 3 right")
+  expect advice(tab) == "Whoa! That would put the balance 3 notches past the right edge."
+  expect tab.texts(css(".room.over")) == ["-3 right"]
 }

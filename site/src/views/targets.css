@@ -35,6 +35,7 @@
   animation: appear 0.25s ease-out;
 }
 
+.lurching .unsafe .disc { opacity: 0 }
 .disc :global(svg) { width: 1em; height: 1em; stroke-width: 3 }
 .to-left { rotate: -90deg }
 .to-right { rotate: 90deg }

@@ -7,7 +7,12 @@ import ../rules/grid { Square, last_column, last_row }
 import ../words
 
 pub view Targets() {
-  <div class="targets {play.game.mover.name}" role="group" aria-label="Choices">
+  <div
+    class="targets {play.game.mover.name}"
+    class.lurching={play.lurching is not none}
+    role="group"
+    aria-label="Choices"
+  >
     for thing in play.reachable { <ThingTarget thing={thing}/> }
     for tried in play.choices key words.choice(tried) { <ChoiceTarget tried={tried}/> }
     if play.shuffled is not none and play.held is none {
