@@ -1,5 +1,5 @@
-import test_tabs { css, open_tab }
-import ./page_fixtures { leaning, open_game }
+import test_tabs { css, open_tab, wait }
+import ./page_fixtures { headline, leaning, open_game }
 
 test "the page opens on a laid platform" with test_tabs {
   tab = open_tab("/")
@@ -23,4 +23,32 @@ test "it fits a small screen, and the board stays put as the advice changes" wit
     expect tab.bounding_box(css(".board")) == board
     expect not tab.overflows_horizontally(css("html"))
   }
+}
+
+test "a whole game ends with a winner, and with every try marked as past an edge" with test_tabs {
+  set_time_limit(120s)
+  tab = open_game("l.e.d.p ..k.s.. .R...B. ..u.m.. c.....b", 0, mode: :versus(:doug))
+  tab.set_frame_rate(4)
+  while tab.count(css(".inquest")) == 0 {
+    for kind in [
+      ".choice:not(.unsafe, .dead-end)",
+      ".reachable:not(.useless)",
+      ".choice:not(.unsafe)",
+    ] {
+      tab.click(css("{kind}:not({kind} ~ *)"))
+    }
+
+    wait(2s)
+  }
+
+  expect headline(tab) is "Breakfast is yours!" | "Dozy Doug wins breakfast"
+  expect tab.count(css(".square")) == 0
+  expect tab.texts(css(".inquest strong")).all(text => text[0] is '1'..='9')
+}
+
+test "clicking at random breaks nothing" with test_tabs {
+  set_time_limit(120s)
+  tab = open_game(leaning, 4)
+  tab.set_frame_rate(4)
+  tab.run_random_steps(60)
 }

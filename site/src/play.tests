@@ -92,7 +92,9 @@ test "the page answers a turn, and the board takes no clicks meanwhile" {
 }
 
 test "Undo takes back a turn, however far the reply has got" {
+  set_time_limit(120s)
   tab = open_game(leaning, 0, mode: :versus(:doug))
+  tab.set_frame_rate(4)
   opening = tab.screen()
   expect tab.is_disabled("Undo")
   slide_the_kettle(tab)

@@ -14,6 +14,7 @@ fn plain_worth(game: Game, turn: Turn, depth: Int, appetite: Int) -> Int {
 }
 
 test "the chosen turn is as good as any that a search without pruning finds" {
+  set_time_limit(120s)
   (seed, depth, appetite) = (u32(each(0..6)), each(1..=3), u8(each(0, 5)))
   for game in random_game(seed) {
     best = game.safe_turns().map(turn => plain_worth(game, turn, depth, appetite)).max()

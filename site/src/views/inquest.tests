@@ -40,3 +40,8 @@ test "it tells an empty reach from the platform's end" {
   expect tab.texts(css(".shuffle-left p")) == ["That's off the platform."]
   expect tab.texts(css(".shuffle-right p")) == ["Nothing is in reach from there."]
 }
+
+test "a kettle that's jammed in a corner is no way out" {
+  tab = open_game("kB..... ....... R.....p ....usl .....cm", 0)
+  expect tab.texts(css(".shuffle-wall p")) == ["What's in reach has no room to slide."]
+}

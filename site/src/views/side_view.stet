@@ -146,7 +146,10 @@ view Strap(edge: Direction) {
 view Passenger(figure: Figure) {
   live foot = project(figure.spot.x, figure.spot.y + 0.2)
 
-  <g transform="translate({@foot.x} {@foot.y}) rotate({@roll}) scale({1.0 + figure.spot.y * 0.045})">
+  <g
+    class="passenger"
+    transform="translate({@foot.x} {@foot.y}) rotate({@roll}) scale({1.0 + figure.spot.y * 0.045})"
+  >
     match figure.load {
       // A climber leans back against the slope.
       :climber(climber) => <g transform="skewX({@roll * 0.9})">

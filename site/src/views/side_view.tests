@@ -41,3 +41,13 @@ test "a climber remarks on a turn until the next one begins" {
   tab.click("Shuffle left")
   expect tab.count(css(".bubble")) == 0
 }
+
+test "a climber glides to their new square" {
+  tab = open_game("....... ....... .skBR.u", 0)
+  tab.click("Shuffle right")
+  wait(6s)
+
+  // Two squares of 58 units, less the deck's swing of 12, and a little for its slope.
+  placed = tab.attribute(css(".passenger:has(.red)"), "transform") else panic("Red isn't drawn")
+  expect placed.starts_with("translate(404.")
+}
