@@ -14,12 +14,9 @@ test "the close-up counts the notches to the green's edges" {
 test "the patch is drawn as it is, and as it will be" {
   tab = open_game(leaning, 9)
   drawing = each(".board", ".gauge")
-  for (part, expected) in [("going", "-15 -12 33 24"), ("staying", "-15 -12 30 24")] {
-    sizes = ["x", "y", "width", "height"].filter_map(
-      name => tab.attribute(css("{drawing} .patch-{part}"), name)
-    )
-    expect sizes.join(" ") == expected
-  }
+  expect tab.attribute(css("{drawing} .patch-going"), "d") == "M-15 -12H18V12H-15Z"
+  expect tab.attribute(css("{drawing} .patch-outline"), "d") == "M-15 -12H18V12H-15Z"
+  expect tab.attribute(css("{drawing} .patch-staying"), "d") == "M-15 -12H15V12H-15Z"
 }
 
 test "pointing at a choice shows where the point would go" {

@@ -8,14 +8,9 @@ pub view PatchArea() {
   <PatchBox class="patch-staying" patch={play.game.next_patch()}/>
 }
 
-pub view PatchBox(patch: Patch, ...rect) {
-  <rect
-    x={-patch.left}
-    y={-patch.wall}
-    width={patch.left + patch.right}
-    height={patch.wall + patch.drop}
-    ...
-  />
+// This is a path because a patch can shrink to a line, and a flat <rect> isn't drawn at all.
+pub view PatchBox(patch: Patch, ...path) {
+  <path d="M{-patch.left} {-patch.wall}H{patch.right}V{patch.drop}H{-patch.left}Z" .../>
 }
 
 // The patch's outline is drawn again with the point, since pieces may be standing on it.

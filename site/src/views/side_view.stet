@@ -73,7 +73,8 @@ pub view SideView() {
         <Deck/>
         for edge in [Direction.wall, :left, :right] { <Strap edge={edge}/> }
         for figure in @motion.figures.sorted_by(it => it.spot.y) { <Passenger figure={figure}/> }
-        <Strap edge={:drop}/>
+        // The front strap is faint, since it may cross someone's face.
+        <g opacity="0.45"><Strap edge={:drop}/></g>
       </g>
       <g class="inked" transform="translate({anchor.x} {anchor.y})">
         <circle cy="-24" r="8" fill="#b9c9d4"/>

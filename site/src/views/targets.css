@@ -53,7 +53,7 @@ small { position: absolute; bottom: 0; color: #6b5844; font-size: 0.5em; line-he
 .hinted { outline: 0.6cqw solid #8b45e0; animation: beckon 0.7s ease-in-out infinite alternate }
 
 @keyframes beckon {
-  to { outline-offset: -0.8cqw }
+  to { scale: 0.9 }
 }
 
 @keyframes appear {
