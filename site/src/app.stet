@@ -1,4 +1,5 @@
 import icons { Icon }
+import site
 import ./keys
 import ./play
 import ./sounds
@@ -11,6 +12,9 @@ import ./views/new_game { NewGame }
 import ./views/prompt { Prompt }
 import ./views/puzzle_list { PuzzleList }
 import ./views/side_view { SideView }
+
+// The built site works from any folder.
+const config = site.Config { base: "./" }
 
 type Popup = closed | new_game | puzzles | help
 
