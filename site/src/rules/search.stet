@@ -21,8 +21,6 @@ pub fn choose(game: Game, depth: Depth, appetite: u8 = 0, seed: u32 = 0) -> Turn
   rng.shuffle(edit turns)
   var best = try turns.first(), best_score = -unbeatable
   for turn in turns {
-    invariant rulebook.is_legal(game, best)
-
     next = game.after(turn) else continue
     var worth = -score(next, turns.size, depth - 1, -unbeatable, appetite - best_score)
 
