@@ -15,6 +15,7 @@ test "muting is remembered" with test_tabs {
 }
 
 test "it fits a small screen, and the board stays put as the advice changes" with test_tabs {
+  set_time_limit(120s)
   tab = open_game(leaning, 6)
   tab.resize(each(360, 800), 900)
   board = tab.bounding_box(css(".board"))

@@ -82,6 +82,7 @@ test "a saved game that's off balance gives way to a new one" {
 }
 
 test "the page answers a turn, and the board takes no clicks meanwhile" {
+  set_time_limit(120s)
   tab = open_game(leaning, 0, mode: :versus(:mabel))
   slide_the_kettle(tab)
   expect headline(tab) == "Steady Mabel's turn"

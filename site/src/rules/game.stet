@@ -1,6 +1,6 @@
 // A position in the game, and the turns that are safe from it.
 import json { Json }
-import ./cargo { Climber }
+import ./cargo { Climber, Thing }
 import ./grid { Direction }
 import ./layout { Layout }
 import ./patch { Patch }
@@ -85,4 +85,12 @@ pub fn Game.loser(self) -> Climber? {
   claim result is none or result == @mover
 
   if @safe_turns().is_empty() { @mover } else { none }
+}
+
+// Nobody sits on a thing or on the other climber, and nothing lies on anything else.
+pub proof fn nothing_is_sat_on(game: Game, thing: Thing, other: Thing) {
+  spec place = game.layout.place(thing)
+  claim game.layout.red != game.layout.blue
+  claim place != :lying(game.layout.red) and place != :lying(game.layout.blue)
+  claim if thing != other and place is :lying(_) { place != game.layout.place(other) }
 }

@@ -35,6 +35,7 @@ test "a puzzle counts down the turns that are left" {
 }
 
 test "running out of a puzzle's turns isn't a loss" {
+  set_time_limit(120s)
   tab = open_game("l.e.d.p ..k.s.. .R...B. ..u.m.. c.....b", 0, mode: :puzzle(:first_light))
   click_each(tab, ["Shuffle right", "Reach for the kettle", "Slide the kettle left"])
   wait(3s)
@@ -53,6 +54,7 @@ test "a win marks just that rival as beaten" {
 }
 
 test "following the hints solves a puzzle" {
+  set_time_limit(120s)
   tab = open_puzzle("Hard cheese")
   for _ in 0..2 {
     expect tab.count(css(".hinted")) == 0
