@@ -134,3 +134,11 @@ test "a new game drops the turn that the page was taking" {
   expect headline(tab) == "Your turn, in red" and tab.is_disabled("Undo")
   expect tab.texts(css(".climber.red p")) == ["Hasn't stirred yet."]
 }
+
+test "Red's late hint isn't shown to Blue" {
+  tab = open_game(leaning, 0)
+  tab.click("Hint")
+  slide_the_kettle(tab)
+  wait(100ms)
+  expect advice(tab).starts_with("Shuffle one square")
+}
