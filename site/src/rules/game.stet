@@ -87,6 +87,11 @@ pub fn Game.loser(self) -> Climber? {
   if @safe_turns().is_empty() { @mover } else { none }
 }
 
+// The platform never tips.
+pub proof fn every_position_is_safe(game: Game) {
+  claim rulebook.is_safe(game.layout, game.straps_out)
+}
+
 // Nobody sits on a thing or on the other climber, and nothing lies on anything else.
 pub proof fn nothing_is_sat_on(game: Game, thing: Thing, other: Thing) {
   spec place = game.layout.place(thing)

@@ -1,6 +1,7 @@
 // The safe patch, and the straps that shrink it.
 import ./grid { Direction }
 import ./layout { Point }
+import ./rulebook
 
 // How many notches an edge of the patch comes in by when its strap is let out.
 pub const strap_length = 3
@@ -13,7 +14,11 @@ pub data Patch { left: Extent, right: Extent, wall: Extent, drop: Extent }
 pub const widest = Patch { left: 24, right: 24, wall: 18, drop: 18 }
 
 // The straps are let out in rotation: left, right, wall, drop.
-pub fn next_strap(straps_out: Size) -> Direction { Direction.all[straps_out % 4] }
+pub fn next_strap(straps_out: Size) -> Direction {
+  claim result == rulebook.strap_after(straps_out)
+
+  Direction.all[straps_out % 4]
+}
 
 // How often this strap has been let out, of `straps_out` in all.
 pub fn times_let_out(strap: Direction, straps_out: Size) -> Size {
@@ -21,12 +26,28 @@ pub fn times_let_out(strap: Direction, straps_out: Size) -> Size {
 }
 
 pub fn after_straps(straps_out: Size) -> Patch {
+  claim result.left == rulebook.extent(:left, straps_out)
+  claim result.right == rulebook.extent(:right, straps_out)
+  claim result.wall == rulebook.extent(:wall, straps_out)
+  claim result.drop == rulebook.extent(:drop, straps_out)
+
+  proof straps_add_up(straps_out)
   Patch {
     left: max(0, widest.left - strap_length * times_let_out(:left, straps_out)),
     right: max(0, widest.right - strap_length * times_let_out(:right, straps_out)),
     wall: max(0, widest.wall - strap_length * times_let_out(:wall, straps_out)),
     drop: max(0, widest.drop - strap_length * times_let_out(:drop, straps_out)),
   }
+}
+
+// Counting each strap's turns comes to the same as letting the straps out one at a time.
+proof fn straps_add_up(straps_out: Size) {
+  claim every edge: Direction {
+    rulebook.extent(edge, straps_out)
+      == max(0, rulebook.extent(edge, 0) - strap_length * times_let_out(edge, straps_out))
+  }
+
+  if straps_out > 0 { straps_add_up(straps_out - 1) }
 }
 
 pub proof fn straps_only_shrink_the_patch(earlier: Size, later: Size, point: Point) {

@@ -4,7 +4,6 @@ import ./cargo { Climber, Thing }
 import ./game { Game }
 import ./grid { Direction, Square }
 import ./layout { Layout }
-import ./patch
 import ./turn { Action, Turn, after_action, after_shuffle }
 
 spec fn is_step(from: Square, to: Square, direction: Direction) -> Bool {
@@ -55,13 +54,39 @@ pub spec fn is_action(before: Layout, next: Layout, climber: Climber, action: Ac
   }
 }
 
+// The edge that comes in after this turn, counting turns from 0.
+pub spec fn strap_after(turn: Int) -> Direction {
+  match turn % 4 {
+    0 => :left
+    1 => :right
+    2 => :wall
+    else => :drop
+  }
+}
+
+// How many notches an edge of the patch is from the middle, after so many turns.
+pub spec fn extent(edge: Direction, turns: Int) -> Int {
+  if turns <= 0 {
+    return if edge is :left | :right { 24 } else { 18 }
+  }
+
+  before = extent(edge, turns - 1)
+  if edge == strap_after(turns - 1) { max(0, before - 3) } else { before }
+}
+
+// The balance point is inside the patch that so many turns leave, or on its boundary.
+pub spec fn is_safe(layout: Layout, turns: Int) -> Bool {
+  -extent(:left, turns) <= layout.balance().x <= extent(:right, turns)
+    and -extent(:wall, turns) <= layout.balance().y <= extent(:drop, turns)
+}
+
 // Both halves of the turn can be made. The point is inside the patch after the shuffle, and after
 // the action it's inside the patch that the next strap leaves.
 pub spec fn is_legal(game: Game, turn: Turn) -> Bool {
   after_shuffle(game.layout, game.mover, turn.shuffle) is some(midway)
     and after_action(midway, game.mover, turn.action) is some(ending)
-    and patch.after_straps(game.straps_out).holds(midway.balance())
-    and patch.after_straps(game.straps_out + 1).holds(ending.balance())
+    and is_safe(midway, game.straps_out)
+    and is_safe(ending, game.straps_out + 1)
 }
 
 pub spec fn is_outcome(game: Game, turn: Turn, next: Game) -> Bool {
