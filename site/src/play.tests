@@ -81,6 +81,18 @@ test "a saved game that's off balance gives way to a new one" {
   expect offset(tab, ".board .balance-point") == (0, 0)
 }
 
+test "a saved game loads with the melon inside Red, but not with the kettle" {
+  tab = open_game("....... ....m.. s..BRk. ....u..", 0)
+  text = tab.stored(:session, "breakfast") else panic("nothing was saved")
+  (square, meals) = each((`{"x":1,"y":-1}`, 1), (`{"x":2,"y":0}`, 0))
+  edited = text.replace(`{"lying":` + square + `}`, `{"inside":"red"}`)
+  expect edited != text
+  tab.store(:session, "breakfast", edited)
+  tab.reload()
+  expect tab.count(css(".climber.red svg")) == meals
+  expect tab.is_visible("Dead level") == (meals == 0)
+}
+
 test "the page answers a turn, and the board takes no clicks meanwhile" {
   set_time_limit(120s)
   tab = open_game(leaning, 0, mode: :versus(:mabel))

@@ -20,13 +20,15 @@ pub type Game {
 }
   claim patch.after_straps(@straps_out).holds(@layout.balance())
   claim @layout.is_uncrowded()
+  claim @layout.is_only_food_eaten()
   claim @straps_out <= longest_game
 
 pub Game is Json
 
 // Returns none for a position that breaks the rules.
 pub fn Game.from(layout: Layout, mover: Climber, straps_out: Size = 0) -> Game? {
-  if straps_out > longest_game or not layout.is_uncrowded() { return none }
+  if straps_out > longest_game { return none }
+  if not layout.is_uncrowded() or not layout.is_only_food_eaten() { return none }
   if not patch.after_straps(straps_out).holds(layout.balance()) { return none }
   Game { layout, mover, straps_out }
 }
@@ -98,4 +100,8 @@ pub proof fn nothing_is_sat_on(game: Game, thing: Thing, other: Thing) {
   claim game.layout.red != game.layout.blue
   claim place != :lying(game.layout.red) and place != :lying(game.layout.blue)
   claim if thing != other and place is :lying(_) { place != game.layout.place(other) }
+}
+
+pub proof fn cookware_is_never_eaten(game: Game, thing: Thing) {
+  claim if thing is :kettle | :skillet | :saucepan { game.layout.place(thing) is :lying(_) }
 }

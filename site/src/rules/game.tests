@@ -51,3 +51,9 @@ test "a game can't start off balance, or with two on a square" {
   expect Game.from(layout.with_place(:saucepan, layout.place(:kettle)), :red) is none
   expect Game.from(layout.with_place(:saucepan, :lying(layout.red)), :red) is none
 }
+
+test "a game can't start with cookware inside a climber" {
+  layout = drawn("....... ....m.. ..sBRk. ...u...")
+  (thing, eater) = (each(Thing.kettle, :skillet, :saucepan, :melon), each(Climber.red, :blue))
+  expect (Game.from(layout.with_place(thing, :inside(eater)), :red) is none) == (thing != :melon)
+}

@@ -61,6 +61,10 @@ fn Layout.is_alone(self, thing: Thing) -> Bool {
     and Thing.all.all(other => other == thing or @place(other) != :lying(square))
 }
 
+pub fn Layout.is_only_food_eaten(self) -> Bool {
+  Thing.all.all(thing => thing.is_food or @place(thing) is :lying(_))
+}
+
 pub fn Layout.balance(self) -> Point {
   claim balances_at(self, result)
 
