@@ -1,6 +1,6 @@
 // Lays out breakfast for a new game.
 import random
-import ./cargo { Climber }
+import ./cargo { Climber, Thing }
 import ./game { Game }
 import ./grid { Square, all_squares }
 import ./layout { Layout, Place, Point }
@@ -19,6 +19,14 @@ const fewest_opening_turns = 12
 pub fn deal(seed: u32, first: Climber) -> Game {
   claim result.layout.balance() == Point { x: 0, y: 0 }
   claim result.mover == first and result.straps_out == 0
+  claim every thing: Thing { result.layout.place(thing) is :lying(_) }
+
+  // Either climber would have a dozen ways to begin, so nobody has lost before they've moved.
+  claim every climber: Climber {
+    Game.from(result.layout, climber) is some(opening) and opening.safe_turns().size >= 12
+  }
+
+  claim result.loser() is none
 
   var rng = random.new(seed)
   loop {

@@ -5,3 +5,13 @@ test "a seed gives one layout whoever starts, with nothing eaten" {
   expect layout != deal(seed + 1, :red).layout
   expect (layout.weight(:red), layout.weight(:blue)) == (6, 6)
 }
+
+// The claims on `deal` only cover calls that return.
+test "any seed finds a deal, with the middle bare and a dozen ways to begin" (
+  seed: u32,
+  first: Climber,
+) {
+  game = deal(seed, first)
+  expect game.layout.is_free(Square { x: 0, y: 0 })
+  expect game.safe_turns().size >= 12
+}

@@ -60,6 +60,7 @@ pub fn Game.after(self, turn: Turn) -> Game? {
 
 pub fn Game.safe_turns(self) -> List<Turn> {
   claim every turn: Turn { result.has(turn) == rulebook.is_legal(self, turn) }
+  claim result.all_distinct(turn => turn)
 
   @safe_turns_by(:left) + @safe_turns_by(:right) + @safe_turns_by(:wall) + @safe_turns_by(:drop)
 }
@@ -69,6 +70,8 @@ pub fn Game.safe_turns_by(self, shuffle: Direction) -> List<Turn> {
   claim every turn: Turn {
     result.has(turn) == (turn.shuffle == shuffle and rulebook.is_legal(self, turn))
   }
+
+  claim result.all_distinct(turn => turn)
 
   midway = @shuffled(shuffle) else return []
   goal = @next_patch()

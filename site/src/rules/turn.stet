@@ -58,5 +58,18 @@ pub fn available_actions(layout: Layout, climber: Climber) -> List<Action> {
     result.has(action) == rulebook.can_try(layout, climber, action)
   }
 
+  claim result.all_distinct(action => action)
+
+  proof filter_repeats_nothing(
+    all_actions,
+    action => after_action(layout, climber, action) is not none,
+  )
   all_actions.filter(action => after_action(layout, climber, action) is not none)
+}
+
+proof fn filter_repeats_nothing(actions: [Action], is_kept: fn(Action) -> Bool) {
+  require actions.all_distinct(action => action)
+  claim actions.filter(is_kept).all_distinct(action => action)
+
+  if actions.size > 0 { filter_repeats_nothing(actions[..actions.size - 1], is_kept) }
 }
