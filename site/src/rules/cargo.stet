@@ -8,6 +8,8 @@ pub type Climber = red | blue
 Climber is Json
 
 pub fn Climber.other(self) -> Climber {
+  claim result != self
+
   if self == :red { :blue } else { :red }
 }
 
@@ -27,3 +29,9 @@ pub table Thing | weight: Int | is_food: Bool {
 Thing is Json
 
 claim total_weight == 2 * climber_weight + Thing.all.sum(thing => thing.weight)
+claim climber_weight == 6 and total_weight == 40
+claim every thing: Thing { 1 <= thing.weight <= 5 }
+
+claim every thing: Thing {
+  thing.is_food == (thing is not :kettle | :skillet | :saucepan)
+}

@@ -29,6 +29,10 @@ pub fn Layout.with_place(self, thing: Thing, place: Place) -> Layout {
 
 // The square that bears this thing's weight.
 pub fn Layout.square(self, thing: Thing) -> Square {
+  claim if @place(thing) is :lying(square) { result == square }
+  claim if @place(thing) == :inside(:red) { result == @red }
+  claim if @place(thing) == :inside(:blue) { result == @blue }
+
   match @place(thing) {
     :lying(square) => square
     :inside(climber) => @seat(climber)

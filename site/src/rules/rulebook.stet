@@ -7,7 +7,12 @@ import ./layout { Layout }
 import ./turn { Action, Turn, after_action, after_shuffle }
 
 spec fn is_step(from: Square, to: Square, direction: Direction) -> Bool {
-  to.x == from.x + direction.dx and to.y == from.y + direction.dy
+  match direction {
+    :left => to.x == from.x - 1 and to.y == from.y
+    :right => to.x == from.x + 1 and to.y == from.y
+    :wall => to.x == from.x and to.y == from.y - 1
+    :drop => to.x == from.x and to.y == from.y + 1
+  }
 }
 
 // The next square that way is on the platform, and has nobody and nothing on it.
