@@ -1,7 +1,6 @@
-import json
 import test_tabs { BrowserTab, css, open_tab }
-import ./rules/fixtures { red_to_move }
-import ./rules/sitting { Mode, Sitting }
+import ./rules/fixtures { as_saved, red_to_move }
+import ./rules/sitting { Mode }
 
 // Blue weighs 18, and sits in the middle. The point is 12 notches right, and 6 toward the drop.
 pub const leaning = """
@@ -16,11 +15,7 @@ pub const leaning = """
 // has sound, and the simulated one is quicker.
 pub fn open_game(rows: Str, straps_out: Size, mode: Mode = :friends) -> BrowserTab {
   tab = open_tab("/")
-  tab.store(:session, "breakfast", json.encode(Sitting {
-    mode,
-    game: red_to_move(rows, straps_out),
-  }))
-
+  tab.store(:session, "breakfast", as_saved(mode, red_to_move(rows, straps_out)))
   tab.store(:local, "sound", "false")
   tab.reload()
   tab

@@ -4,7 +4,6 @@ import worker
 import ./logbook
 import ./rules/attempt { Attempt }
 import ./rules/cargo { Climber, Thing }
-import ./rules/deal { deal }
 import ./rules/game { Game }
 import ./rules/rivals { Rival }
 import ./rules/search { Depth }
@@ -13,7 +12,7 @@ import ./rules/turn { Turn, things_in_reach }
 import ./sounds { Sound }
 
 // Each tab has a game of its own, which outlasts a reload.
-var first_sitting = Sitting { mode: :versus(:doug), game: deal(random_seed(), :red) }
+var first_sitting = Sitting(:versus(:doug), :red, random_seed())
 live saved = storage.slot("breakfast", @first_sitting, area: :session)
 
 // A shuffle can be taken back until its action is chosen.
@@ -85,10 +84,7 @@ pub fn undo() {
   if @current.undone() is some(earlier) { show(earlier) }
 }
 
-pub fn start(mode: Mode, first: Climber = :red) {
-  opening = if mode is :puzzle(puzzle) { puzzle.game() } else { deal(random_seed(), first) }
-  show(Sitting { mode, game: opening })
-}
+pub fn start(mode: Mode, first: Climber = :red) { show(Sitting(mode, first, random_seed())) }
 
 pub fn play_again() { start(@current.mode, @current.opening().mover) }
 

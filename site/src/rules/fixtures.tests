@@ -1,8 +1,10 @@
+import json
 import random
 import ./deal { deal }
 import ./diagram
 import ./game { Game }
 import ./layout { Layout }
+import ./sitting { Mode, Step }
 import ./turn { Turn }
 
 pub fn drawn(rows: Str, red_ate: Str = "") -> Layout {
@@ -25,3 +27,8 @@ pub fn random_game(seed: u32) -> List<Game> {
 }
 
 pub fn played(game: Game, turn: Turn) -> Game { game.after(turn) else panic("an unsafe turn") }
+
+// A sitting as it would be saved, whether or not it could have been played.
+pub fn as_saved(mode: Mode, game: Game, steps: List<Step> = []) -> Text {
+  "\{\"mode\":{json.encode(mode)},\"game\":{json.encode(game)},\"steps\":{json.encode(steps)}\}"
+}

@@ -30,9 +30,15 @@ table rows(puzzle: Puzzle) -> Str {
   :boiling_point   => ".l...m. ..k.... eR...c. .p...Bs .u..b.."
 }
 
-pub fn Puzzle.game(self) -> Game {
-  layout = diagram.parse(rows(self), red_ate: @red_ate) else panic("a puzzle is badly drawn")
-  Game.from(layout, :red, straps_out: @straps_out) else panic("a puzzle is off balance")
+// The build sets these out, so a mistake in a diagram can't reach the page.
+const positions: List<Game> = Puzzle.all.map(set_out)
+
+pub fn Puzzle.game(self) -> Game { positions[Int(self)] }
+
+fn set_out(puzzle: Puzzle) -> Game {
+  layout =
+    diagram.parse(rows(puzzle), red_ate: puzzle.red_ate) else panic("a puzzle is badly drawn")
+  Game.from(layout, :red, straps_out: puzzle.straps_out) else panic("a puzzle is off balance")
 }
 
 pub fn Puzzle.next(self) -> Puzzle? { Puzzle.all.get(Int(self) + 1) }

@@ -1,16 +1,43 @@
 // One breakfast from its start: who's playing, the position now, and the turns that led to it.
 import json { Json }
 import ./cargo { Climber }
+import ./deal { deal }
 import ./game { Game }
 import ./puzzles { Puzzle }
 import ./rivals { Rival }
+import ./rulebook
 import ./turn { Turn }
 
 pub type Mode = versus(Rival) | friends | puzzle(Puzzle)
 Mode is Json
 
 pub data Step is Json { from: Game, turn: Turn }
-pub data Sitting is Json { mode: Mode, game: Game, steps: List<Step> = [] }
+
+// Other files can't write these fields, and a saved sitting that breaks a claim isn't loaded.
+pub type Sitting {
+  pub readonly mode: Mode,
+  pub readonly game: Game,
+  pub readonly steps: List<Step> = [],
+}
+  // Each step's turn is legal and leads to the next step, and the last leads to the position now.
+  claim every at in 0..@steps.size {
+    @steps[at].from.after(@steps[at].turn) == position_after(at + 1, @steps, @game)
+  }
+  claim if @mode is :puzzle(puzzle) { position_after(0, @steps, @game) == puzzle.game() }
+
+pub Sitting is Json
+
+fn position_after(turns: Size, steps: [Step], latest: Game) -> Game {
+  if turns < steps.size { steps[turns].from } else { latest }
+}
+
+// A puzzle has a position of its own, and takes no notice of `first` or `seed`.
+pub fn Sitting.new(mode: Mode, first: Climber, seed: u32) -> Sitting {
+  claim result.mode == mode and result.steps.is_empty()
+  claim if mode is not :puzzle(_) { result.game == deal(seed, first) }
+
+  Sitting { mode, game: if mode is :puzzle(puzzle) { puzzle.game() } else { deal(seed, first) } }
+}
 
 // Who the page plays as. It's always Blue.
 pub fn Sitting.rival(self) -> Rival? {
@@ -25,6 +52,13 @@ pub fn Sitting.is_person(self, climber: Climber) -> Bool { climber == :red or @r
 
 // Returns none if the turn isn't safe.
 pub fn Sitting.after(self, turn: Turn) -> Sitting? {
+  claim (result is not none) == rulebook.is_legal(@game, turn)
+  claim if result is some(next) {
+    next.mode == @mode
+      and next.steps == @steps + [Step { from: @game, turn }]
+      and rulebook.is_outcome(@game, turn, next.game)
+  }
+
   Sitting { ..self, game: try @game.after(turn), steps: @steps + [Step { from: @game, turn }] }
 }
 
@@ -34,7 +68,7 @@ pub fn Sitting.undone(self) -> Sitting? {
   Sitting { ..self, game: @steps[at].from, steps: @steps[..at] }
 }
 
-pub fn Sitting.opening(self) -> Game { @steps.first()?.from else @game }
+pub fn Sitting.opening(self) -> Game { position_after(0, @steps, @game) }
 
 pub fn Sitting.last_turn(self, climber: Climber) -> Turn? {
   @steps.last_where(step => step.from.mover == climber)?.turn

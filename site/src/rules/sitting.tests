@@ -1,11 +1,48 @@
-test "a puzzle is solved only by winning in time" {
-  solution = Turn { shuffle: :left, action: :eat(:pancakes) }
-  begun = Sitting { mode: :puzzle(:one_more_bite), game: Puzzle.one_more_bite.game() }
-  won = begun.after(solution) else panic("it's safe")
-  expect won.is_conquered() and not begun.is_conquered()
+import ./fixtures { as_saved, played }
 
-  late = Sitting { ..won, steps: won.steps + won.steps }
-  expect not late.is_conquered()
-  expect Sitting { ..late, mode: :versus(:doug) }.is_conquered()
-  expect not Sitting { ..late, mode: :friends }.is_conquered()
+const solution = Turn { shuffle: :left, action: :eat(:pancakes) }
+
+const late_win = [
+  Turn { shuffle: :left, action: :slide(:pancakes, :left) },
+  Turn { shuffle: :left, action: :eat(:banana) },
+  Turn { shuffle: :drop, action: :eat(:pancakes) },
+]
+
+fn load(mode: Mode, game: Game, steps: List<Step> = []) -> Sitting? {
+  json.try_decode<Sitting>(as_saved(mode, game, steps: steps))
+}
+
+// Plays these turns from the position of "One more bite".
+fn after_each(mode: Mode, turns: [Turn]) -> Sitting {
+  var current = load(mode, Puzzle.one_more_bite.game()) else panic("it should load")
+  for turn in turns { current = current.after(turn) else panic("it's safe") }
+
+  current
+}
+
+test "a puzzle is solved only by winning in time" {
+  expect after_each(:puzzle(:one_more_bite), [solution]).is_conquered()
+  expect not after_each(:puzzle(:one_more_bite), []).is_conquered()
+  expect not after_each(:puzzle(:one_more_bite), late_win).is_conquered()
+  expect after_each(:versus(:doug), late_win).is_conquered()
+  expect not after_each(:friends, late_win).is_conquered()
+}
+
+test "a saved sitting loads only if its steps lead by legal turns to its position" {
+  opening = Puzzle.one_more_bite.game()
+  (step, ending) = (Step { from: opening, turn: solution }, played(opening, solution))
+  expect load(:friends, ending, steps: [step]) is not none
+  expect load(:friends, opening, steps: [step]) is none
+  expect load(:friends, ending, steps: [step, step]) is none
+
+  illegal = Step { ..step, turn: Turn { ..solution, action: :eat(:kettle) } }
+  expect load(:friends, ending, steps: [illegal]) is none
+}
+
+test "a saved puzzle loads only if it began from that puzzle's position" {
+  opening = Puzzle.one_more_bite.game()
+  (step, ending) = (Step { from: opening, turn: solution }, played(opening, solution))
+  expect load(:puzzle(:one_more_bite), ending, steps: [step]) is not none
+  expect load(:puzzle(:boiling_point), ending, steps: [step]) is none
+  expect load(:puzzle(:one_more_bite), ending) is none
 }

@@ -36,8 +36,8 @@ test "a puzzle counts down the turns that are left" {
 
 test "running out of a puzzle's turns isn't a loss" {
   set_time_limit(120s)
-  tab = open_game("l.e.d.p ..k.s.. .R...B. ..u.m.. c.....b", 0, mode: :puzzle(:first_light))
-  click_each(tab, ["Shuffle right", "Reach for the kettle", "Slide the kettle left"])
+  tab = open_puzzle("First light")
+  click_each(tab, ["Shuffle left", "Reach for the kettle", "Slide the kettle left"])
   wait(3s)
   expect headline(tab) == "She got away. Play on?"
   expect tab.count(css(".choice")) > 0
