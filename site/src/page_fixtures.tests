@@ -14,8 +14,12 @@ pub const leaning = """
 // Opens the page on a saved game, in which it's Red's turn. It's muted, since only a real browser
 // has sound, and the simulated one is quicker.
 pub fn open_game(rows: Str, straps_out: Size, mode: Mode = :friends) -> BrowserTab {
+  open_saved(as_saved(mode, red_to_move(rows, straps_out)))
+}
+
+pub fn open_saved(saved: Str) -> BrowserTab {
   tab = open_tab("/")
-  tab.store(:session, "breakfast", as_saved(mode, red_to_move(rows, straps_out)))
+  tab.store(:session, "breakfast", saved)
   tab.store(:local, "sound", "false")
   tab.reload()
   tab

@@ -86,7 +86,7 @@ pub fn undo() {
 
 pub fn start(mode: Mode, first: Climber = :red) { show(Sitting(mode, first, random_seed())) }
 
-pub fn play_again() { start(@current.mode, @current.opening().mover) }
+pub fn play_again() { show(@current.again(random_seed())) }
 
 // The page takes its turn a part at a time, so that it can be followed.
 task take_rivals_turn {

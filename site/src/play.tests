@@ -1,7 +1,8 @@
 import test_tabs { css, wait }
 import ./page_fixtures {
-  advice, drawn_at, headline, leaning, offset, open_game, slide_the_kettle, click_each,
+  advice, drawn_at, headline, leaning, offset, open_game, slide_the_kettle, click_each, open_saved,
 }
+import ./rules/fixtures { as_saved, drawn }
 
 with test_tabs
 
@@ -153,4 +154,19 @@ test "Red's late hint isn't shown to Blue" {
   slide_the_kettle(tab)
   wait(100ms)
   expect advice(tab).starts_with("Shuffle one square")
+}
+
+test "Play again gives the first turn to whoever began, and not to the loser" {
+  (first, rows, name) = each(
+    (Climber.red, "...keud sl..... .....Rm ..b.p.. ..B....", "Red"),
+    (Climber.blue, "...keud sl..... .....Bm ..b.p.. ..R....", "Blue"),
+  )
+  laid = drawn(rows, red_ate: if first == :red { "" } else { "c" })
+  opening = Game.from(laid, first, straps_out: 13) else panic("an unsafe position")
+  tab = open_saved(as_saved(:friends, opening))
+  click_each(tab, ["Shuffle left", "Reach for the pancakes", "Eat the pancakes"])
+  expect headline(tab) == "{name} wins breakfast"
+  tab.click("Play again")
+  expect headline(tab) == "{name}'s turn"
+  expect tab.is_visible("Dead level") and tab.is_disabled("Undo")
 }

@@ -48,6 +48,11 @@ pub fn Sitting.rival(self) -> Rival? {
   }
 }
 
+// The same, for claims: Blue is the page's, unless two friends are playing.
+pub spec fn is_rivals_turn(mode: Mode, game: Game) -> Bool {
+  game.mover == :blue and mode != :friends
+}
+
 pub fn Sitting.is_person(self, climber: Climber) -> Bool { climber == :red or @rival() is none }
 
 // Returns none if the turn isn't safe.
@@ -64,8 +69,43 @@ pub fn Sitting.after(self, turn: Turn) -> Sitting? {
 
 // Goes back to before the last turn that a person took, if there was one.
 pub fn Sitting.undone(self) -> Sitting? {
+  claim (result is none) == every step in @steps { is_rivals_turn(@mode, step.from) }
+  claim if result is some(earlier) {
+    kept = earlier.steps.size
+    kept < @steps.size
+      and earlier.steps == @steps[..kept]
+      and earlier.game == @steps[kept].from
+      and earlier.mode == @mode
+  }
+
+  // It takes back just one turn of a person's, and leaves it to them to choose again.
+  claim if result is some(earlier) {
+    not is_rivals_turn(@mode, earlier.game)
+      and every at in earlier.steps.size + 1..@steps.size { is_rivals_turn(@mode, @steps[at].from) }
+  }
+
   at = try @steps.find_last_where(step => @is_person(step.from.mover))
   Sitting { ..self, game: @steps[at].from, steps: @steps[..at] }
+}
+
+// Undo gives back the very sitting that a person took their turn in, with or without a reply.
+pub proof fn undo_restores(before: Sitting, turn: Turn, reply: Turn) {
+  claim if not is_rivals_turn(before.mode, before.game) and before.after(turn) is some(next) {
+    next.undone() == before
+      and if before.mode != :friends and next.after(reply) is some(answered) {
+        answered.undone() == before
+      }
+  }
+}
+
+// The same puzzle over again, or a new deal between the same climbers.
+pub fn Sitting.again(self, seed: u32) -> Sitting {
+  claim result.mode == @mode and result.steps.is_empty()
+
+  // Whoever began this game begins the next, whoever has lost.
+  claim result.game.mover == if @steps.is_empty() { @game.mover } else { @steps[0].from.mover }
+
+  Sitting(@mode, @opening().mover, seed)
 }
 
 pub fn Sitting.opening(self) -> Game { position_after(0, @steps, @game) }
