@@ -1,16 +1,10 @@
 // The rivals that have been beaten in this browser, and the puzzles that have been solved.
-import json { Json }
 import storage
-import ./rules/sitting { Mode }
+import ./rules/logbook { Logbook }
+import ./rules/sitting { Mode, Sitting }
 
-data Logbook is Json { conquered: List<Mode> = [] }
+live saved = storage.slot("logbook", Logbook())
 
-live logbook = storage.slot("logbook", Logbook {})
+pub fn has(mode: Mode) -> Bool { @saved.value.conquered.has(mode) }
 
-pub fn has(mode: Mode) -> Bool { @logbook.value.conquered.has(mode) }
-
-pub fn record(mode: Mode) {
-  @logbook.change(it => {
-    if not it.conquered.has(mode) { it.conquered.push(mode) }
-  })
-}
+pub fn record(played: Sitting) { @saved.change(it => it.record(played)) }

@@ -130,7 +130,7 @@ action lurch(tried: Attempt) {
 fn finish_turn(taken: Turn) {
   next = @current.after(taken) else return
   show(next)
-  if next.is_conquered() { logbook.record(next.mode) }
+  if next.is_conquered() { logbook.record(next) }
   sounds.make(sound_of(taken, next))
 }
 

@@ -1,5 +1,8 @@
 import test_tabs { BrowserTab, css, open_tab, wait }
-import ../page_fixtures { advice, click_each, headline, open_game }
+import ../page_fixtures { advice, click_each, headline, open_game, open_saved }
+import ../rules/fixtures { as_saved, drawn }
+import ../rules/game { Game }
+import ../rules/rivals { Rival }
 
 with test_tabs
 
@@ -10,6 +13,7 @@ fn open_puzzle(title: Str) -> BrowserTab {
   tab
 }
 
+const one_more_bite = "...keud sl..... .....Rm ..b.p.. ..B...."
 const solution: List<Str> = ["Shuffle left", "Reach for the pancakes", "Eat the pancakes"]
 
 test "a solved puzzle is ticked in every tab, and leads to the next" {
@@ -46,7 +50,7 @@ test "running out of a puzzle's turns isn't a loss" {
 }
 
 test "a win marks just that rival as beaten" {
-  tab = open_game("...keud sl..... .....Rm ..b.p.. ..B....", 13, mode: :versus(:mabel))
+  tab = open_game(one_more_bite, 13, mode: :versus(:mabel))
   click_each(tab, solution)
   expect headline(tab) == "Breakfast is yours!"
   tab.click("New game")
@@ -73,4 +77,35 @@ test "a hint that comes after the turn has been taken is dropped" {
   click_each(tab, ["Hint", "Shuffle right", "Reach for the cheese", "Eat the cheese"])
   wait(3s)
   expect advice(tab).starts_with("Shuffle one square")
+}
+
+test "neither a loss nor a win between friends goes in the logbook" {
+  tab = open_game(one_more_bite, 13)
+  click_each(tab, solution)
+  expect headline(tab) == "Red wins breakfast"
+
+  doomed = Game.from(
+    drawn("...keud sl..... .....Bm ..b.p.. ..R....", red_ate: "c"),
+    :blue,
+    straps_out: 13,
+  ) else panic("an unsafe position")
+  other = open_saved(as_saved(:versus(:doug), doomed))
+  wait(3s)
+  expect headline(other) == "Dozy Doug wins breakfast"
+  expect other.stored(:local, "logbook") is none
+
+  won = open_game(one_more_bite, 13, mode: :versus(:doug))
+  click_each(won, solution)
+  expect won.stored(:local, "logbook") == `{"conquered":[{"versus":"doug"}]}`
+}
+
+test "tabs that are open together each add their win, once" {
+  tabs =
+    [Rival.doug, :ingrid, :doug].map(rival => open_game(one_more_bite, 13, mode: :versus(rival)))
+  for label in solution {
+    for tab in tabs { tab.click(label) }
+  }
+
+  expect tabs[0].stored(:local, "logbook")
+    == `{"conquered":[{"versus":"doug"},{"versus":"ingrid"}]}`
 }
