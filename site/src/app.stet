@@ -2,6 +2,7 @@ import icons { Icon }
 import site
 import ./keys
 import ./play
+import ./rules/sitting { Sitting }
 import ./sounds
 import ./views/board { Board }
 import ./views/climbers { Climbers }
@@ -15,6 +16,10 @@ import ./views/side_view { SideView }
 
 // The built site works from any folder.
 const config = site.Config { base: "./" }
+
+// No click or key, anywhere on the page, can shuffle the rival's climber or take its turn.
+claim never uses Sitting.rivals_shuffle except [play.take_rivals_turn]
+claim never uses Sitting.after_rivals_turn except [play.take_rivals_turn]
 
 type Popup = closed | new_game | puzzles | help
 

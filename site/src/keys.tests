@@ -1,4 +1,4 @@
-import test_tabs { BrowserTab, css }
+import test_tabs { BrowserTab, css, wait }
 import ./page_fixtures { headline, leaning, open_game }
 
 with test_tabs
@@ -30,6 +30,25 @@ test "the keys can't move the page's climber" {
   press_each(tab, "right r left left r up")
   expect tab.texts(css(".climber.blue p")) == ["Hasn't stirred yet."]
   expect tab.is_visible("Leaning 13 right and 6 toward the drop")
+}
+
+test "no key but Undo's changes anything at any stage of the rival's turn" {
+  set_time_limit(120s)
+  tab = open_game(leaning, 0, mode: :versus(:doug))
+  tab.set_frame_rate(4)
+  press_each(tab, "right r left")
+
+  // The rival is thinking, then has shuffled, and then is holding something.
+  for pause in [100ms, 900ms, 600ms] {
+    wait(pause)
+    before = tab.screen()
+    for key in "left right up down r e h".words() {
+      tab.press(key)
+      expect tab.screen() == before
+    }
+  }
+
+  expect headline(tab) == "Dozy Doug's turn" and tab.count(css(".thing.held")) == 1
 }
 
 test "the keys leave the game alone while the rules are open" {

@@ -7,7 +7,7 @@ import ./rules/cargo { Climber, Thing }
 import ./rules/game { Game }
 import ./rules/rivals { Rival }
 import ./rules/search { Depth }
-import ./rules/sitting { Mode, Sitting }
+import ./rules/sitting { HalfTurn, Mode, Sitting }
 import ./rules/turn { Turn, things_in_reach }
 import ./sounds { Sound }
 
@@ -16,7 +16,8 @@ var first_sitting = Sitting(:versus(:doug), :red, random_seed())
 live saved = storage.slot("breakfast", @first_sitting, area: :session)
 
 // A shuffle can be taken back until its action is chosen.
-pub var shuffled: Attempt? = none
+var half_turn: HalfTurn? = none
+pub live shuffled = @half_turn?.tried
 pub var held: Thing? = none
 
 // An unsafe attempt is explained until the next choice, and acted out while `lurch` runs.
@@ -58,11 +59,23 @@ pub live choices = if @shuffled is none {
   @actions.filter(tried => tried.action?.thing() == @held)
 }
 
-pub fn choose(take tried: Attempt) {
+// Nothing is left over from an earlier position.
+tested claim if @shuffled is some(tried) { attempt.of_shuffle(@game, tried.shuffle) == tried }
+tested claim if @held is some(thing) { @reachable.has(thing) }
+tested claim if @hint is some(advised) { @can_choose and @game.after(advised) is not none }
+
+pub fn choose(tried: Attempt) {
   if not tried.is_safe() { return lurch(tried) }
-  if tried.action is some(action) { return finish_turn(Turn { shuffle: tried.shuffle, action }) }
+
+  if tried.action is some(action) {
+    taken = Turn { shuffle: tried.shuffle, action }
+    if @current.after_persons_turn(taken) is some(next) { finish_turn(taken, next) }
+    return
+  }
+
+  begun = @current.persons_shuffle(tried.shuffle) else return
   clear_turn()
-  @shuffled = tried
+  @half_turn = begun
   sounds.make(:shuffle)
 }
 
@@ -75,7 +88,7 @@ pub fn hold(thing: Thing) {
 pub fn preview(take tried: Attempt?) { @previewed = tried }
 
 pub fn clear_turn() {
-  (@shuffled, @held, @refused, @previewed) = (none, none, none, none)
+  (@half_turn, @held, @refused, @previewed) = (none, none, none, none)
 }
 
 // Takes back a shuffle that's waiting for its action, or else a whole turn and any reply to it.
@@ -96,12 +109,12 @@ task take_rivals_turn {
   rival = @current.rival() else return
   await sleep(800ms)
   chosen = await think(@game, rival.depth, rival.appetite) else return
-  @shuffled = attempt.of_shuffle(@game, chosen.shuffle)
+  @half_turn = @current.rivals_shuffle(chosen.shuffle)
   sounds.make(:shuffle)
   await sleep(600ms)
   @held = chosen.action.thing()
   await sleep(500ms)
-  finish_turn(chosen)
+  if @current.after_rivals_turn(chosen) is some(next) { finish_turn(chosen, next) }
 }
 
 // Finds the turn that the strongest rival would take.
@@ -127,8 +140,7 @@ action lurch(tried: Attempt) {
   await sleep(1200ms)
 }
 
-fn finish_turn(taken: Turn) {
-  next = @current.after(taken) else return
+fn finish_turn(taken: Turn, next: Sitting) {
   show(next)
   if next.is_conquered() { logbook.record(next) }
   sounds.make(sound_of(taken, next))

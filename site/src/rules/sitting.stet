@@ -1,8 +1,10 @@
 // One breakfast from its start: who's playing, the position now, and the turns that led to it.
 import json { Json }
+import ./attempt { Attempt }
 import ./cargo { Climber }
 import ./deal { deal }
 import ./game { Game }
+import ./grid { Direction }
 import ./puzzles { Puzzle }
 import ./rivals { Rival }
 import ./rulebook
@@ -55,8 +57,44 @@ pub spec fn is_rivals_turn(mode: Mode, game: Game) -> Bool {
 
 pub fn Sitting.is_person(self, climber: Climber) -> Bool { climber == :red or @rival() is none }
 
-// Returns none if the turn isn't safe.
-pub fn Sitting.after(self, turn: Turn) -> Sitting? {
+// A safe shuffle that's waiting for its action. Only this file can make one.
+pub type HalfTurn { pub readonly tried: Attempt }
+  claim @tried.is_safe() and @tried.action is none
+
+// A person and the rival move by separate functions, so that app.stet can say who may call which.
+// Each returns none if the move isn't safe, or isn't theirs to make.
+pub fn Sitting.persons_shuffle(self, direction: Direction) -> HalfTurn? {
+  claim result == if is_rivals_turn(@mode, @game) { none } else { @shuffle(direction) }
+
+  if @is_person(@game.mover) { @shuffle(direction) } else { none }
+}
+
+pub fn Sitting.rivals_shuffle(self, direction: Direction) -> HalfTurn? {
+  claim result == if is_rivals_turn(@mode, @game) { @shuffle(direction) } else { none }
+
+  if @is_person(@game.mover) { none } else { @shuffle(direction) }
+}
+
+pub fn Sitting.after_persons_turn(self, turn: Turn) -> Sitting? {
+  claim result == if is_rivals_turn(@mode, @game) { none } else { @after(turn) }
+
+  if @is_person(@game.mover) { @after(turn) } else { none }
+}
+
+pub fn Sitting.after_rivals_turn(self, turn: Turn) -> Sitting? {
+  claim result == if is_rivals_turn(@mode, @game) { @after(turn) } else { none }
+
+  if @is_person(@game.mover) { none } else { @after(turn) }
+}
+
+fn Sitting.shuffle(self, direction: Direction) -> HalfTurn? {
+  claim result?.tried.layout == @game.shuffled(direction)
+
+  tried = try attempt.of_shuffle(@game, direction)
+  if tried.is_safe() { HalfTurn { tried } } else { none }
+}
+
+fn Sitting.after(self, turn: Turn) -> Sitting? {
   claim (result is not none) == rulebook.is_legal(@game, turn)
   claim if result is some(next) {
     next.mode == @mode
