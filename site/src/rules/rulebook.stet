@@ -85,6 +85,11 @@ pub spec fn is_safe(layout: Layout, turns: Int) -> Bool {
     and -extent(:wall, turns) <= layout.balance().y <= extent(:drop, turns)
 }
 
+// How far the balance point is past one edge of that patch. It's negative if there's room to spare.
+pub spec fn notches_past(edge: Direction, layout: Layout, turns: Int) -> Int {
+  layout.balance().x * edge.dx + layout.balance().y * edge.dy - extent(edge, turns)
+}
+
 // Both halves of the turn can be made. The point is inside the patch after the shuffle, and after
 // the action it's inside the patch that the next strap leaves.
 pub spec fn is_legal(game: Game, turn: Turn) -> Bool {

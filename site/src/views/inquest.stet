@@ -1,8 +1,8 @@
 // After a loss, everything that the loser could have tried, and what was wrong with it.
 import ../play
 import ../rules/attempt { Attempt }
+import ../rules/finding
 import ../rules/grid { Direction }
-import ../rules/turn { things_in_reach }
 import ../words
 
 pub view Inquest() {
@@ -21,25 +21,15 @@ pub view Inquest() {
 }
 
 view Findings(direction: Direction) {
-  live mover = play.game.mover
-
-  if attempt.of_shuffle(play.game, direction) is some(shuffled) {
-    actions = attempt.actions_after(play.game, shuffled)
-    if not shuffled.is_safe() {
-      <Try tried={shuffled} label="The shuffle itself"/>
-    } else if things_in_reach(shuffled.layout, @mover).is_empty() {
-      <p>"Nothing is in reach from there."</p>
-    } else if actions.is_empty() {
-      <p>"What's in reach has no room to slide."</p>
-    } else {
-      for tried in actions key words.choice(tried) {
-        <Try tried={tried} label={words.choice(tried)}/>
-      }
+  match finding.examine(play.game, direction) {
+    :off_the_platform => <p>"That's off the platform."</p>
+    :square_taken => <p>"That square is taken."</p>
+    :unsafe_shuffle(tried) => <Try tried={tried} label="The shuffle itself"/>
+    :nothing_in_reach => <p>"Nothing is in reach from there."</p>
+    :no_room_to_slide => <p>"What's in reach has no room to slide."</p>
+    :actions(tries) => for tried in tries key words.choice(tried) {
+      <Try tried={tried} label={words.choice(tried)}/>
     }
-  } else if play.game.layout.seat(@mover).step(direction) is none {
-    <p>"That's off the platform."</p>
-  } else {
-    <p>"That square is taken."</p>
   }
 }
 
