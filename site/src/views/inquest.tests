@@ -1,5 +1,8 @@
 import test_tabs { css, wait }
-import ../page_fixtures { advice, headline, open_game }
+import ../page_fixtures { advice, headline, open_game, open_saved }
+import ../rules/cargo { Thing }
+import ../rules/fixtures { as_saved, random_game }
+import ../rules/game { Game }
 
 with test_tabs
 
@@ -44,4 +47,101 @@ test "it tells an empty reach from the platform's end" {
 test "a kettle that's jammed in a corner is no way out" {
   tab = open_game("kB..... ....... R.....p ....usl .....cm", 0)
   expect tab.texts(css(".shuffle-wall p")) == ["What's in reach has no room to slide."]
+}
+
+test "at the end of a drawn game, the list is the one that's worked out by hand" {
+  set_time_limit(120s)
+  lost = random_game(u32(each(0..30))).last() else panic("a game has positions")
+  tab = open_saved(as_saved(:friends, lost))
+  for way in ways {
+    group = ".shuffle-{way.edge}"
+    expect tab.texts(css("{group} p, {group} button")) == plain_findings(lost, way)
+  }
+}
+
+// The rest is a plain model of README.md's rules. It calls none of the code that it checks.
+data Way { edge: Str, words: Str, dx: Int, dy: Int, first_extent: Int }
+
+const ways = [
+  Way { edge: "left", words: "left", dx: -1, dy: 0, first_extent: 24 },
+  Way { edge: "right", words: "right", dx: 1, dy: 0, first_extent: 24 },
+  Way { edge: "wall", words: "toward the wall", dx: 0, dy: -1, first_extent: 18 },
+  Way { edge: "drop", words: "toward the drop", dx: 0, dy: 1, first_extent: 18 },
+]
+
+fn plain_findings(lost: Game, shuffle: Way) -> List<Text> {
+  // The weight on each square that isn't free.
+  var loads = Map<(Int, Int), Int>()
+  (red, blue) = (lost.layout.red, lost.layout.blue)
+  for seat in [red, blue] { loads[(seat.x, seat.y)] = 6 }
+  for i, place in lost.layout.places {
+    square = match place {
+      :lying(own) => own
+      :inside(eater) => if eater == :red { red } else { blue }
+    }
+
+    loads.get_or_insert((square.x, square.y), 0) += Thing.all[i].weight
+  }
+
+  from: (Int, Int) = if lost.mover == :red { (red.x, red.y) } else { (blue.x, blue.y) }
+  to = beside(from, shuffle) else return ["That's off the platform."]
+  if loads.has(to) { return ["That square is taken."] }
+  midway = moved(loads, from, to)
+  if tipping(midway, lost.straps_out) is some(how) { return ["The shuffle itself {how}"] }
+
+  var lines = List<Text>(), is_any_in_reach = false
+  for i, thing in Thing.all {
+    :lying(square) = lost.layout.places[i] else continue
+    at: (Int, Int) = (square.x, square.y)
+    if (at.0 - to.0).abs() > 1 or (at.1 - to.1).abs() > 1 { continue }
+    is_any_in_reach = true
+
+    var tries = List<(Text, (Int, Int))>()
+    if thing.is_food { tries.push(("Eat the {thing.name}", to)) }
+    for way in ways {
+      target = beside(at, way) else continue
+      if not midway.has(target) { tries.push(("Slide the {thing.name} {way.words}", target)) }
+    }
+
+    for (label, target) in tries {
+      how = tipping(moved(midway, at, target), lost.straps_out + 1) else panic("a try is safe")
+      lines.push("{label} {how}")
+    }
+  }
+
+  if not is_any_in_reach { return ["Nothing is in reach from there."] }
+  if lines.is_empty() { ["What's in reach has no room to slide."] } else { lines }
+}
+
+fn beside(square: (Int, Int), way: Way) -> (Int, Int)? {
+  (x, y) = (square.0 + way.dx, square.1 + way.dy)
+  if x.abs() <= 3 and y.abs() <= 2 { (x, y) } else { none }
+}
+
+fn moved(
+  take loads: Map<(Int, Int), Int>,
+  from: (Int, Int),
+  to: (Int, Int),
+) -> Map<(Int, Int), Int> {
+  weight = loads.swap_remove(from) else panic("nothing is there")
+  loads.get_or_insert(to, 0) += weight
+  loads
+}
+
+// The notches past the worst edge, as in "3 wall", or none if these loads are safe.
+fn tipping(loads: Map<(Int, Int), Int>, turns: Int) -> Text? {
+  var worst: Text? = none, most = 0
+  for i, way in ways {
+    var extent = way.first_extent, lean = 0
+    for turn in 0..turns {
+      if turn % 4 == i { extent = max(0, extent - 3) }
+    }
+
+    for square, weight in loads { lean += weight * (square.0 * way.dx + square.1 * way.dy) }
+    if lean - extent > most {
+      (worst, most) = ("{lean - extent} {way.edge}", lean - extent)
+    }
+  }
+
+  worst
 }
