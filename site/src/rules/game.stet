@@ -11,6 +11,9 @@ import ./turn { Turn, after_action, after_shuffle, available_actions }
 // By then the patch is a single point, so any shuffle leaves it.
 pub const longest_game = 30
 
+// There are four shuffles, ten things, and five actions on each.
+pub const most_choices = 200
+
 // A strap is let out at the end of each turn. Other files can't write these fields, so every game
 // that the page holds keeps these claims.
 pub type Game {
@@ -61,6 +64,7 @@ pub fn Game.after(self, turn: Turn) -> Game? {
 pub fn Game.safe_turns(self) -> List<Turn> {
   claim every turn: Turn { result.has(turn) == rulebook.is_legal(self, turn) }
   claim result.all_distinct(turn => turn)
+  claim result.size <= most_choices
 
   @safe_turns_by(:left) + @safe_turns_by(:right) + @safe_turns_by(:wall) + @safe_turns_by(:drop)
 }
@@ -72,6 +76,7 @@ pub fn Game.safe_turns_by(self, shuffle: Direction) -> List<Turn> {
   }
 
   claim result.all_distinct(turn => turn)
+  claim result.size <= most_choices / 4
 
   midway = @shuffled(shuffle) else return []
   goal = @next_patch()

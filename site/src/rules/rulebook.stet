@@ -105,3 +105,27 @@ pub spec fn is_outcome(game: Game, turn: Turn, next: Game) -> Bool {
     and next.mover != game.mover
     and next.straps_out == game.straps_out + 1
 }
+
+// The mover can strand the other climber within so many turns, counting both climbers', whatever
+// the other does.
+pub spec fn wins_within(game: Game, turns: Int) -> Bool {
+  turns > 0 and any turn: Turn {
+    game.after(turn) is some(next) and loses_within(next, turns - 1)
+  }
+}
+
+// The mover is stranded, or can be within so many turns, whatever they do.
+pub spec fn loses_within(game: Game, turns: Int) -> Bool {
+  every turn: Turn {
+    if game.after(turn) is some(next) { turns > 0 and wins_within(next, turns - 1) }
+  }
+}
+
+// As far as `depth` turns can show, this turn wins as soon as any does, and loses no sooner than
+// it has to.
+pub spec fn sees_ahead(game: Game, turn: Turn, depth: Int) -> Bool {
+  game.after(turn) is some(next) and every limit in 1..=depth {
+    loses_within(next, limit - 1) == wins_within(game, limit)
+      and wins_within(next, limit - 1) == loses_within(game, limit)
+  }
+}

@@ -59,6 +59,7 @@ pub fn available_actions(layout: Layout, climber: Climber) -> List<Action> {
   }
 
   claim result.all_distinct(action => action)
+  claim result.size <= 50
 
   proof filter_repeats_nothing(
     all_actions,
