@@ -4,9 +4,7 @@ import worker
 import ./logbook
 import ./rules/attempt { Attempt }
 import ./rules/cargo { Climber, Thing }
-import ./rules/game { Game }
-import ./rules/rivals { Rival }
-import ./rules/search { Depth }
+import ./rules/rivals { Plan }
 import ./rules/sitting { HalfTurn, Mode, Sitting }
 import ./rules/turn { Turn, things_in_reach }
 import ./sounds { Sound }
@@ -106,30 +104,37 @@ task take_rivals_turn {
   run while not @current.is_person(@game.mover)
   restart on @current
 
-  rival = @current.rival() else return
   await sleep(800ms)
-  chosen = await think(@game, rival.depth, rival.appetite) else return
-  @half_turn = @current.rivals_shuffle(chosen.shuffle)
+  plan = await think(@current, :reply) else return
+  @half_turn = @current.rivals_shuffle(plan.turn.shuffle)
   sounds.make(:shuffle)
   await sleep(600ms)
-  @held = chosen.action.thing()
+  @held = plan.turn.action.thing()
   await sleep(500ms)
-  if @current.after_rivals_turn(chosen) is some(next) { finish_turn(chosen, next) }
+  if @current.after_rivals_turn(plan) is some(next) { finish_turn(plan.turn, next) }
 }
 
-// Finds the turn that the strongest rival would take.
 pub action ask_for_hint() {
   skip if running
 
   clear_turn()
-  @hint = await think(@game, Rival.ingrid.depth, 0)
+  @hint = (await think(@current, :hint))?.turn
 }
 
+type Question = reply | hint
+
 // The search runs in a worker if one can be had, so that the platform keeps swinging meanwhile.
-fn think(position: Game, depth: Depth, appetite: u8) -> Turn? {
+fn think(about: Sitting, question: Question) -> Plan? {
   seed = random_seed()
-  found = await worker.run(() => search.choose(position, depth, appetite: appetite, seed: seed))
-  found else search.choose(position, depth, appetite: appetite, seed: seed)
+  found = await worker.run(() => answer(about, question, seed))
+  found else answer(about, question, seed)
+}
+
+fn answer(about: Sitting, question: Question, seed: u32) -> Plan? {
+  match question {
+    :reply => about.rivals_plan(seed)
+    :hint => rivals.hint(about.game, seed)
+  }
 }
 
 action lurch(tried: Attempt) {

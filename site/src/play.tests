@@ -3,6 +3,8 @@ import ./page_fixtures {
   advice, drawn_at, headline, leaning, offset, open_game, slide_the_kettle, click_each, open_saved,
 }
 import ./rules/fixtures { as_saved, drawn }
+import ./rules/game { Game }
+import ./rules/rivals { Rival }
 
 with test_tabs
 
@@ -169,4 +171,21 @@ test "Play again gives the first turn to whoever began, and not to the loser" {
   tab.click("Play again")
   expect headline(tab) == "{name}'s turn"
   expect tab.is_visible("Dead level") and tab.is_disabled("Undo")
+}
+
+// At any other depth up to five, each rival would choose differently. So would Doug with no
+// appetite.
+test "each rival answers one position at their own strength" {
+  set_time_limit(120s)
+  (rival, deed) = each(
+    (Rival.doug, "ate the melon"),
+    (Rival.mabel, "slid the melon toward the drop"),
+    (Rival.ingrid, "slid the melon right"),
+  )
+  laid = drawn("...k..e ...R... ..u.... ...mB.. p.....s", red_ate: "lbd")
+  position = Game.from(laid, :blue, straps_out: 9) else panic("an unsafe position")
+  tab = open_saved(as_saved(:versus(rival), position))
+  tab.set_frame_rate(4)
+  wait(3s)
+  expect tab.texts(css(".climber.blue p")) == ["Shuffled toward the wall and {deed}."]
 }

@@ -1,6 +1,9 @@
 // The climbers that the page can play as. `depth` and `appetite` are as in `search.choose`.
 import json { Json }
+import ./game { Game }
+import ./rulebook { sees_ahead }
 import ./search { Depth }
+import ./turn { Turn }
 
 pub table Rival | title: Str     | depth: Depth | appetite: u8 | about: Str {
   doug          | "Dozy Doug"    | 1            | 8            | "Easy. Barely awake, and can't resist a snack."
@@ -9,3 +12,24 @@ pub table Rival | title: Str     | depth: Depth | appetite: u8 | about: Str {
 }
 
 Rival is Json
+
+// A turn that the search has chosen. Only this file can make one.
+pub type Plan { pub readonly from: Game, pub readonly depth: Depth, pub readonly turn: Turn }
+  claim sees_ahead(@from, @turn, @depth)
+
+// Returns none if the mover is stranded.
+pub fn Rival.plan(self, game: Game, seed: u32) -> Plan? {
+  plan_ahead(game, @depth, @appetite, seed)
+}
+
+// The turn that the strongest rival would take, if she weren't hungry.
+pub fn hint(game: Game, seed: u32) -> Plan? {
+  claim (result is none) == (game.loser() is not none)
+  claim if result is some(plan) { sees_ahead(game, plan.turn, 5) }
+
+  plan_ahead(game, Rival.ingrid.depth, 0, seed)
+}
+
+fn plan_ahead(game: Game, depth: Depth, appetite: u8, seed: u32) -> Plan? {
+  Plan { from: game, depth, turn: try search.choose(game, depth, appetite: appetite, seed: seed) }
+}

@@ -6,7 +6,7 @@ import ./deal { deal }
 import ./game { Game }
 import ./grid { Direction }
 import ./puzzles { Puzzle }
-import ./rivals { Rival }
+import ./rivals { Plan, Rival }
 import ./rulebook
 import ./turn { Turn }
 
@@ -81,10 +81,36 @@ pub fn Sitting.after_persons_turn(self, turn: Turn) -> Sitting? {
   if @is_person(@game.mover) { @after(turn) } else { none }
 }
 
-pub fn Sitting.after_rivals_turn(self, turn: Turn) -> Sitting? {
-  claim result == if is_rivals_turn(@mode, @game) { @after(turn) } else { none }
+// This also refuses a plan that was made for another position, or at another depth.
+pub fn Sitting.after_rivals_turn(self, plan: Plan) -> Sitting? {
+  claim result
+    == if is_rivals_turn(@mode, @game) and @suits(plan) { @after(plan.turn) } else { none }
+  claim if result is not none { rulebook.sees_ahead(@game, plan.turn, foresight(@mode)) }
 
-  if @is_person(@game.mover) { none } else { @after(turn) }
+  if @is_person(@game.mover) or plan.from != @game or plan.depth != @rival()?.depth { return none }
+  @after(plan.turn)
+}
+
+pub fn Sitting.rivals_plan(self, seed: u32) -> Plan? {
+  claim if is_rivals_turn(@mode, @game) and @game.loser() is none {
+    result is some(plan) and @suits(plan)
+  }
+
+  (try @rival()).plan(@game, seed)
+}
+
+spec fn Sitting.suits(self, plan: Plan) -> Bool {
+  plan.from == @game and plan.depth == foresight(@mode)
+}
+
+// How many turns ahead the page's climber should see.
+spec fn foresight(mode: Mode) -> Int {
+  match mode {
+    :friends => 0
+    :versus(:doug) => 1
+    :versus(:mabel) => 3
+    :versus(:ingrid) | :puzzle(_) => 5
+  }
 }
 
 fn Sitting.shuffle(self, direction: Direction) -> HalfTurn? {
