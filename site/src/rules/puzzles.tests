@@ -1,4 +1,5 @@
 import ./fixtures { played }
+import ./rivals
 import ./turn { Turn }
 
 // Whether this turn strands the other climber within `turns`, counting itself, whatever they do.
@@ -16,4 +17,15 @@ test "each puzzle takes just the turns that it says, and has one way to begin" {
   game = puzzle.game()
   expect game.safe_turns().count(turn => is_winning(game, turn, puzzle.turns)) == 1
   expect not can_win(game, puzzle.turns - 1)
+}
+
+fn do_hints_win(game: Game, turns: Int, seed: u32) -> Bool {
+  plan = rivals.hint(game, seed) else return false
+  next = played(game, plan.turn)
+  next.safe_turns().all(reply => turns > 1 and do_hints_win(played(next, reply), turns - 1, seed))
+}
+
+test "the hints solve each puzzle in time, whatever the replies" {
+  puzzle = Puzzle.all[each(0..Puzzle.all.size)]
+  expect do_hints_win(puzzle.game(), puzzle.turns, u32(each(0..3)))
 }

@@ -24,6 +24,18 @@ test "the chosen turn is as good as any that a search without pruning finds" {
   }
 }
 
+// With nothing pruned, an early position has too many lines to follow this far.
+test "the chosen turn is the best four and five turns deep too, once eight straps are out" {
+  set_time_limit(120s)
+  (seed, depth) = (u32(each(0..12)), each(4..=5))
+  appetite = u8(seed % 2)  // A hint's or Ingrid's.
+  for game in random_game(seed).filter(position => position.straps_out >= 8) {
+    worths = Map.of(game.safe_turns(), turn => (turn, plain_worth(game, turn, depth, appetite)))
+    chosen = choose(game, depth, appetite: appetite, seed: seed)
+    expect chosen.map(turn => worths[turn]) == worths.values().max()
+  }
+}
+
 test "a turn that strands the other climber is never passed up, even for food" {
   var chances = 0
   for seed in 0..20 {

@@ -57,10 +57,12 @@ test "a win marks just that rival as beaten" {
   expect tab.texts(css(".tile:has(.conquered) strong")) == ["Steady Mabel"]
 }
 
+// Hints that saw only three turns ahead would begin "Daily bread" wrongly.
 test "following the hints solves a puzzle" {
   set_time_limit(120s)
-  tab = open_puzzle("Hard cheese")
-  for _ in 0..2 {
+  (title, turns) = each(("Hard cheese", 2), ("Daily bread", 3))
+  tab = open_puzzle(title)
+  for _ in 0..turns {
     expect tab.count(css(".hinted")) == 0
     tab.click("Hint")
     wait(100ms)
