@@ -55,7 +55,9 @@ pub fn of_turn(game: Game, turn: Turn) -> Attempt? {
 }
 
 pub fn shuffles(game: Game) -> List<Attempt> {
-  claim every tried: Attempt { result.has(tried) == is_shuffle_try(game, tried.shuffle, tried) }
+  claim every tried: Attempt {
+    result.has(tried) == is_shuffle_try(game, tried.shuffle, tried)
+  }
 
   Direction.all.filter_map(direction => of_shuffle(game, direction))
 }

@@ -80,12 +80,16 @@ pub fn Game.safe_turns_by(self, shuffle: Direction) -> List<Turn> {
 
   midway = @shuffled(shuffle) else return []
   goal = @next_patch()
-  available_actions(midway, @mover)
-    .filter(
-      action => after_action(midway, @mover, action) is some(ending)
-        and goal.holds(ending.balance())
-    )
-    .map(action => Turn { shuffle, action })
+  actions = available_actions(midway, @mover).filter(
+    action => after_action(midway, @mover, action) is some(ending) and goal.holds(ending.balance())
+  )
+
+  // The proof is much quicker with this step.
+  prove every turn: Turn {
+    if turn.shuffle == shuffle { actions.has(turn.action) == rulebook.is_legal(self, turn) }
+  }
+
+  actions.map(action => Turn { shuffle, action })
 }
 
 // Returns none while the game goes on.

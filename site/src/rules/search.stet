@@ -69,6 +69,8 @@ fn score(game: Game, last_choices: Int, depth: Int, floor: Int, ceiling: Int) ->
   for at, turn in turns {
     invariant floor <= best < ceiling
     invariant best == floor or best.abs() <= most_choices or best.abs() >= -stranded
+
+    // Some turn so far earns `best`, and none earns more.
     invariant best == floor or is_worth_at_least(game, depth, best)
     invariant every i in 0..at { gains_at_most(game, turns[i], depth, best) }
 
@@ -130,6 +132,4 @@ proof fn the_best_turn_sees_ahead(game: Game, turn: Turn, depth: Int, worth: Int
   require depth > 0 and is_worth_at_most(game, depth, worth)
   require gains_at_least(game, turn, depth, worth) and gains_at_most(game, turn, depth, worth)
   claim sees_ahead(game, turn, depth)
-
-  one_turn_sets_a_floor(game, turn, depth, worth)
 }

@@ -49,7 +49,8 @@ pub fn after_action(layout: Layout, climber: Climber, action: Action) -> Layout?
 
 pub fn things_in_reach(layout: Layout, climber: Climber) -> List<Thing> {
   claim every thing: Thing {
-    result.has(thing) == (layout.place(thing) is :lying(square) and layout.seat(climber).reaches(square))
+    result.has(thing)
+      == (layout.place(thing) is :lying(square) and layout.seat(climber).reaches(square))
   }
 
   Thing.all.filter(
