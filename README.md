@@ -26,34 +26,53 @@ The rest:
 3. The balance point is measured in *notches*, 40 to a square, so it's always a whole number. A point on the patch's boundary is safe.
 4. The patch starts 24 notches to the left and right, and 18 toward the wall and the drop. After each turn one edge comes in by 3, in that order, and stops at the middle.
 5. A climber loses only when they have no safe turn. An unsafe try is acted out and taken back. A puzzle whose turns have run out isn't solved, but its game goes on.
+6. Only food can be eaten, and not the kettle, the skillet or the saucepan.
+7. A new game starts dead level with nothing eaten, and either climber would have at least 12 safe turns. Play again gives the first turn to whoever began.
+8. A rival plays Blue. Dozy Doug sees one turn ahead, Steady Mabel three and Iron Ingrid five, counting both climbers' turns. Ingrid plays the puzzles, and a hint sees as far as she does.
+9. Undo takes back a shuffle that's waiting for its action, or else a person's last turn and any reply from the rival.
+10. The logbook ticks a rival who has been stranded, and a puzzle that was won within its turns.
 
 ## What's proved
 
-- The balance point is where the turning forces of both climbers and all ten things cancel exactly.
-- A shuffle moves that point by the climber's weight, and a slide by the thing's.
-- In every position of a game, the point is in the patch, and no square is shared.
-- A turn is accepted exactly when it can be made and both of its halves are safe, counting the boundary as safe. It moves one climber and one thing, lets out one strap and passes the turn.
-- A climber is declared the loser exactly when it's their turn and no shuffle and action is safe.
-- Letting out straps never widens the patch, and no game has more than 30 turns.
-- A new game starts dead level.
-- The search gives only safe turns, and gives one whenever there is one.
+The claims about turns, the patch and looking ahead are held to rules/rulebook.stet, which states those rules a second time. All the claims are about calls that return, and none says what's drawn.
 
-The claims about turns are held to rules/rulebook.stet, which states those rules a second time. All the claims are about calls that return.
+| What's proved | Where the proof stops |
+|-|-|
+| The balance point is where the turning forces of both climbers and all ten things cancel exactly. A shuffle moves it by the climber's weight, and a slide by the thing's. | Which thing has which weight is only tested. |
+| The patch has the sizes in rule 4, and the straps go in that order. It never widens, and no game has more than 30 turns. | |
+| In every position, the point is in the patch, no square is shared and no cookware has been eaten. | |
+| A turn is accepted exactly when it can be made and both of its halves are safe, counting the boundary as safe. It moves one climber and one thing, lets out one strap and passes the turn. | That the board has a button for each is only tested. |
+| A climber is declared the loser exactly when it's their turn and no shuffle and action is safe. | |
+| The list after a loss has just the unsafe shuffles and every action that could follow a safe one, or else the true reason why there's nothing to try. Each try has the edge that it's furthest past, and the exact notches. | Putting it into words is only tested. |
+| A deal and Play again keep rule 7. | That dealing comes to an end is only tested. |
+| A game's recorded turns are legal and lead to its position, and a puzzle's begin from that puzzle. | A game that was saved by hand may begin from any safe position, unless it's a puzzle. |
+| Undoing a turn gives back exactly the game as it was before a person's last turn. | Taking back a shuffle is only tested. |
+| No click or key shuffles for the rival or takes its turn. | Acting out an unsafe try only moves the drawing, and isn't covered. Nor is dropping the rival's half-taken turn from view, or what it's shown holding. |
+| Every turn that a rival takes, and every hint that's worked out, is safe and sees as far as rule 8 says. Within that many turns, it wins as soon as any turn could, and loses no sooner than it has to. One is found whenever there's a safe turn. | It's only tested which turn is picked when no win or loss is in sight, that the rival does answer, and that the page shows that hint. |
+| Nothing but a win under rule 10 is added to the logbook, and adding one loses no other. | That the page records each win and saves it is only tested. |
+
+It's also only tested that the Undo and Play again buttons call those proved functions.
+
+## What's checked as it runs
+
+A saved game is checked as it loads, against the rules above for positions and recorded turns. One that breaks them gives way to a new game. A saved logbook is taken on trust.
 
 ## What's only tested
 
-- The size of the patch after each strap, and that dealing a layout comes to an end.
-- That the search picks its best turn. It's compared with a search that prunes nothing, up to three turns deep.
-- That each puzzle takes just the turns that it says and has one way to begin, by trying every line.
-- All that the page shows and does: the choices on the board, the close-up, the tilt, the list after a loss, Undo, hints, keys, saving and small screens. The side view exaggerates the tilt, and uses floating point. No rule reads it.
+Besides the limits above:
 
-No test checks how the sounds sound.
+- That the search picks its best turn. It's compared with a search that prunes nothing, up to three turns deep in whole games, and up to five once eight straps are out. On the page, each rival answers a position in which each would choose differently.
+- That each puzzle takes just the turns that it says and has one way to begin, and that the hints solve it, by trying every line.
+- That no shuffle, held thing or hint is left over from an earlier position. Every page test checks that after each event.
+- All that the page shows: the board, the close-up, the tilt and small screens, and also the keys and saving. On drawn games, the board's buttons are compared with the safe turns, and the list after a loss with a plain model of the rules. The side view exaggerates the tilt, and uses floating point. No rule reads it.
+
+No test checks how the sounds sound, or a browser that can't load the search's worker.
 
 ## The code
 
 | In site/src | What it has |
 |-|-|
-| rules/ | The game, the search and the puzzles, with no vars or views |
+| rules/ | The game, the search, the puzzles and what counts as a win, with no vars or views |
 | play.stet | The game on the page, the turn that's being chosen and the rival's reply |
 | views/, art/ | The panels and dialogs, and the drawings that they share |
 | keys, logbook, sounds, sway, words | The keyboard, past wins, noises, the side view's spring, and English |
