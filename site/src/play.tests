@@ -1,4 +1,4 @@
-import test_tabs { css, wait }
+import test_tabs { css, open_tab, wait }
 import ./page_fixtures {
   advice, drawn_at, headline, leaning, offset, open_game, slide_the_kettle, click_each, open_saved,
 }
@@ -74,6 +74,13 @@ test "a reload keeps finished turns, and drops half of one" {
   slide_the_kettle(tab)
   tab.reload()
   expect (drawn_at(tab, "red"), drawn_at(tab, "kettle")) == ((2, 0), (2, -1))
+}
+
+test "a reload keeps a tab's first deal, before anyone has moved" {
+  tab = open_tab("/")
+  dealt = Thing.all.map(thing => drawn_at(tab, thing.name))
+  tab.reload()
+  expect Thing.all.map(thing => drawn_at(tab, thing.name)) == dealt
 }
 
 test "a saved game that's off balance gives way to a new one" {
