@@ -57,6 +57,9 @@ pub live choices = if @shuffled is none {
   @actions.filter(tried => tried.action?.thing() == @held)
 }
 
+// The game on the page is always the one that a reload would bring back.
+tested claim @saved.found == @current
+
 // Nothing is left over from an earlier position.
 tested claim if @shuffled is some(tried) { attempt.of_shuffle(@game, tried.shuffle) == tried }
 tested claim if @held is some(thing) { @reachable.has(thing) }
