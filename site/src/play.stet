@@ -13,6 +13,11 @@ import ./sounds { Sound }
 var first_sitting = Sitting(:versus(:doug), :red, random_seed())
 live saved = storage.slot("breakfast", @first_sitting, area: :session)
 
+// A slot doesn't save its default, and a reload would deal another.
+task save_first_sitting {
+  if @saved.found is none { @saved.set(@first_sitting) }
+}
+
 // A shuffle can be taken back until its action is chosen.
 var half_turn: HalfTurn? = none
 pub live shuffled = @half_turn?.tried
