@@ -1,4 +1,4 @@
-import test_tabs { css, wait }
+import test_tabs { BrowserTab, css, wait }
 import ../page_fixtures { advice, headline, open_game, open_saved }
 import ../rules/cargo { Thing }
 import ../rules/fixtures { as_saved, random_game }
@@ -36,6 +36,20 @@ test "a try is acted out, and changes nothing" {
   expect tab.is_visible("Leaning 12 right and 6 toward the wall")
   tab.click("Play again")
   expect headline(tab) == "Red's turn" and tab.count(css(".inquest")) == 0
+}
+
+// Whether the middle of the board or of the side view is in a window that's this high.
+fn is_platform_in_sight(tab: BrowserTab, height: Int) -> Bool {
+  tab.bounding_boxes(css(".board, .side-view"))
+    .any(box => 0.0 < box.y + box.height / 2.0 < F64(height))
+}
+
+test "on a phone, a try is acted out where it can be seen" {
+  set_time_limit(120s)
+  tab = open_game(cornered, 10)
+  tab.resize(390, 664)
+  tab.click("Slide the melon toward the wall 7 wall")
+  expect is_platform_in_sight(tab, 664)
 }
 
 test "it tells an empty reach from the platform's end" {
