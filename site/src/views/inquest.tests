@@ -52,6 +52,20 @@ test "on a phone, a try is acted out where it can be seen" {
   expect is_platform_in_sight(tab, 664)
 }
 
+test "in any window, every try of a long list can be pressed with the platform in sight" {
+  set_time_limit(120s)
+  (width, height) = each((320, 560), (667, 340), (700, 1000), (844, 390), (1280, 720))
+  lost = random_game(6).last() else panic("a game has positions")
+  tab = open_saved(as_saved(:friends, lost))
+  tab.resize(width, height)
+  labels = tab.texts(css(".inquest button"))
+  expect labels.size >= 7
+  for label in labels + labels.reversed() {
+    tab.click(label)
+    expect is_platform_in_sight(tab, height)
+  }
+}
+
 test "it tells an empty reach from the platform's end" {
   tab = open_game("R...... ....... ...Bksu", 0)
   expect tab.texts(css(".shuffle-left p")) == ["That's off the platform."]
