@@ -75,10 +75,14 @@ html, body { background: #1e1830 }
   .masthead hgroup { justify-content: center }
   .masthead nav { justify-content: space-between }
 
-  .table { grid-template-columns: minmax(0, 1fr); gap: 0.5rem }
+  .table { display: flex; flex-direction: column; align-items: stretch; gap: 0.5rem }
   .watching, .playing { display: contents }
   .gauge { order: 1 }
   .inquest, .climbers { order: 2 }
+
+  /* After a loss the board stays in sight to act out each try, and leaves the list half the window. */
+  html:has(.inquest) { scroll-padding-top: 50svh }
+  .table:has(.inquest) .board { position: sticky; top: 0; z-index: 1; align-self: center; width: min(100%, 64svh) }
 }
 
 @media (prefers-reduced-motion: reduce) {
