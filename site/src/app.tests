@@ -1,5 +1,5 @@
 import test_tabs { css, open_tab, wait }
-import ./page_fixtures { headline, leaning, open_game }
+import ./page_fixtures { headline, leaning, open_game, open_phone }
 
 test "the page opens on a laid platform" with test_tabs {
   tab = open_tab("/")
@@ -24,6 +24,17 @@ test "it fits a small screen, and the board stays put as the advice changes" wit
     expect tab.bounding_box(css(".board")) == board
     expect not tab.overflows_horizontally(css("html"))
   }
+}
+
+test "on a phone, Mute is on the screen and a puzzle's tick is inside its tile" with test_tabs {
+  set_time_limit(120s)
+  tab = open_phone(360)
+  mute = tab.bounding_box("Mute")
+  expect mute.x + mute.width <= 360.0
+
+  tab.store(:local, "logbook", `{"conquered":[{"puzzle":"on_eggshells"}]}`)
+  tab.click("Puzzles")
+  expect not tab.overflows_horizontally(css(".tile:has(.conquered)"))
 }
 
 test "a whole game ends with a winner, and with every try marked as past an edge" with test_tabs {

@@ -1,4 +1,4 @@
-import test_tabs { BrowserTab, css, open_tab }
+import test_tabs { BrowserTab, css, open_blank_tab, open_tab }
 import ./rules/fixtures { as_saved, red_to_move }
 import ./rules/sitting { Mode }
 
@@ -22,6 +22,15 @@ pub fn open_saved(saved: Str) -> BrowserTab {
   tab.store(:session, "breakfast", saved)
   tab.store(:local, "sound", "false")
   tab.reload()
+  tab
+}
+
+// A touch screen gets larger text and buttons than a narrow window does.
+pub fn open_phone(width: Int) -> BrowserTab {
+  tab = open_blank_tab()
+  tab.add_touch_screen()
+  tab.resize(width, 740)
+  tab.visit("/")
   tab
 }
 
