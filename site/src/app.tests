@@ -1,5 +1,9 @@
-import test_tabs { css, open_tab, wait }
+import json
+import test_tabs { BrowserTab, css, open_tab, wait }
 import ./page_fixtures { headline, leaning, open_game, open_phone }
+import ./rules/puzzles { Puzzle }
+import ./rules/rivals { Rival }
+import ./rules/sitting { Mode }
 
 test "the page opens on a laid platform" with test_tabs {
   tab = open_tab("/")
@@ -35,6 +39,31 @@ test "on a phone, Mute is on the screen and a puzzle's tick is inside its tile" 
   tab.store(:local, "logbook", `{"conquered":[{"puzzle":"on_eggshells"}]}`)
   tab.click("Puzzles")
   expect not tab.overflows_horizontally(css(".tile:has(.conquered)"))
+}
+
+fn does_everything_fit(tab: BrowserTab) -> Bool {
+  not tab.overflows_horizontally(css("html, nav, dialog, .panel, .tile"))
+}
+
+test "nothing spills sideways on a phone, in any dialog or at a game's end" with test_tabs {
+  set_time_limit(120s)
+  tab = open_phone(each(320, 360, 412))
+  wins = Rival.all.map(rival => Mode.versus(rival)) + Puzzle.all.map(puzzle => Mode.puzzle(puzzle))
+  tab.store(:local, "logbook", "\{\"conquered\":{json.encode(wins)}\}")
+  expect does_everything_fit(tab)
+  for label in ["Rules", "Let's eat", "New game", "Cancel", "Puzzles"] {
+    tab.click(label)
+    expect does_everything_fit(tab)
+  }
+
+  expect tab.count(css(".conquered")) == Puzzle.all.size
+  tab.click(css(".tile strong", text: "One more bite"))
+  for label in ["Shuffle left", "Reach for the pancakes", "Eat the pancakes"] {
+    tab.click(label)
+    expect does_everything_fit(tab)
+  }
+
+  expect headline(tab) == "Solved!"
 }
 
 test "a whole game ends with a winner, and with every try marked as past an edge" with test_tabs {
