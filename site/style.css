@@ -73,7 +73,8 @@ html, body { background: #1e1830 }
   .page { padding-inline: 0.5rem }
   .masthead { flex-direction: column; align-items: stretch; padding-bottom: 0.25rem }
   .masthead hgroup { justify-content: center }
-  .masthead nav { justify-content: space-between }
+  .masthead nav { flex-wrap: wrap }
+  .masthead nav button:not(.icon) { flex: auto; padding-inline: 0 }
 
   .table { display: flex; flex-direction: column; align-items: stretch; gap: 0.5rem }
   .watching, .playing { display: contents }

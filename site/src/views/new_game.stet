@@ -53,7 +53,7 @@ view Opponent(title: Str, about: Str, is_beaten: Bool = false, children: view(),
     <svg viewBox="-48 -93 96 96" aria-hidden="true">children()</svg>
     <span>
       <strong>{title}</strong>
-      if is_beaten { <span class="conquered">" ✓ Beaten"</span> }
+      if is_beaten { " " <span class="conquered">"✓ Beaten"</span> }
       <small>{about}</small>
     </span>
   </button>

@@ -20,7 +20,7 @@ pub view PuzzleList(on.close) {
             <strong>{puzzle.title}</strong>
             <small>
               {puzzle.turns.with_noun("turn", "turns")}
-              if logbook.has(:puzzle(puzzle)) { <span class="conquered">" ✓ Solved"</span> }
+              if logbook.has(:puzzle(puzzle)) { " " <span class="conquered">"✓ Solved"</span> }
             </small>
           </span>
         </button>
