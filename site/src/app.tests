@@ -11,6 +11,12 @@ test "the page opens on a laid platform" with test_tabs {
     == ["5", "4", "3", "4", "3", "3", "2", "2", "1", "1", "6", "6"]
 }
 
+const document_source: Str = embed "../index.html"
+
+test "the tab's icon is looked for beside the page" {
+  expect document_source.contains(`<link rel="icon" href="icon.svg">`)
+}
+
 test "muting is remembered" with test_tabs {
   tab = open_tab("/")
   tab.click("Mute")
