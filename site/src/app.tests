@@ -17,6 +17,13 @@ test "the tab's icon is looked for beside the page" {
   expect document_source.contains(`<link rel="icon" href="icon.svg">`)
 }
 
+// The build doesn't rewrite these, and a page test serves the site from its host's top.
+test "no address in the document leaves the site's folder" {
+  for value in document_source.split('"') {
+    expect not (value.starts_with("/") or value.starts_with("../"))
+  }
+}
+
 test "muting is remembered" with test_tabs {
   tab = open_tab("/")
   tab.click("Mute")
