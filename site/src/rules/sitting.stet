@@ -165,6 +165,7 @@ pub proof fn undo_restores(before: Sitting, turn: Turn, reply: Turn) {
 // The same puzzle over again, or a new deal between the same climbers.
 pub fn Sitting.again(self, seed: u32) -> Sitting {
   claim result.mode == @mode and result.steps.is_empty()
+  claim if @mode is not :puzzle(_) { result.game == deal(seed, result.game.mover) }
 
   // Whoever began this game begins the next, whoever has lost.
   claim result.game.mover == if @steps.is_empty() { @game.mover } else { @steps[0].from.mover }
