@@ -76,8 +76,9 @@ test "a reload keeps finished turns, and drops half of one" {
   expect (drawn_at(tab, "red"), drawn_at(tab, "kettle")) == ((2, 0), (2, -1))
 }
 
-test "a reload keeps a tab's first deal, before anyone has moved" {
-  tab = open_tab("/")
+test "a reload keeps a tab's first deal, and one that replaced an unreadable save" {
+  set_time_limit(120s)
+  tab = if each(true, false) { open_tab("/") } else { open_saved("nonsense") }
   dealt = Thing.all.map(thing => drawn_at(tab, thing.name))
   tab.reload()
   expect Thing.all.map(thing => drawn_at(tab, thing.name)) == dealt
