@@ -62,8 +62,9 @@ pub live choices = if @shuffled is none {
   @actions.filter(tried => tried.action?.thing() == @held)
 }
 
-// The game on the page is always the one that a reload would bring back.
-tested claim @saved.found == @current
+// Unless the browser refuses to save, the game on the page is the one that a reload would bring
+// back.
+tested claim @saved.has_failed or (@saved.found == @current and not @saved.is_unreadable)
 
 // Nothing is left over from an earlier position.
 tested claim if @shuffled is some(tried) { attempt.of_shuffle(@game, tried.shuffle) == tried }
