@@ -13,8 +13,10 @@ import ./sounds { Sound }
 var first_sitting = Sitting(:versus(:doug), :red, random_seed())
 live saved = storage.slot("breakfast", @first_sitting, area: :session)
 
-// A slot doesn't save its default, and a reload would deal another.
+// A slot doesn't save its default, so a reload would deal another. Only a value that differs from
+// the default can replace text that's unreadable.
 task save_first_sitting {
+  if @saved.is_unreadable { return play_again() }
   if @saved.found is none { @saved.set(@first_sitting) }
 }
 
