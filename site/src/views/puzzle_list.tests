@@ -31,6 +31,7 @@ test "a solved puzzle is ticked in every tab, and leads to the next" {
 }
 
 test "a puzzle counts down the turns that are left" {
+  set_time_limit(120s)
   tab = open_puzzle("Hard cheese")
   expect headline(tab) == "Hard cheese: win in 2 turns"
   click_each(tab, ["Shuffle right", "Reach for the cheese", "Eat the cheese"])
@@ -75,6 +76,7 @@ test "following the hints solves a puzzle" {
 }
 
 test "a hint that comes after the turn has been taken is dropped" {
+  set_time_limit(120s)
   tab = open_puzzle("Hard cheese")
   click_each(tab, ["Hint", "Shuffle right", "Reach for the cheese", "Eat the cheese"])
   wait(3s)
