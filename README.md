@@ -11,6 +11,11 @@ It's written in Stet, whose pages are experimental. It has been tried only in Ch
     stet test           # runs its tests, some of them in Chromium
     stet release        # writes the site to site/dist
 
+## Questions for the owner
+
+- **Should starting a game ask first?** Choosing an opponent or a puzzle replaces an unfinished game at once, and Undo can't bring it back.
+- **Should a win with help earn its tick?** It does, however many hints and Undos it took.
+
 ## The rules
 
 The brief leaves three things open, and these are the answers that were chosen:
@@ -49,13 +54,13 @@ The claims about turns, the patch and looking ahead are held to rules/rulebook.s
 | Undoing a turn gives back exactly the game as it was before a person's last turn. | Taking back a shuffle is only tested. |
 | No click or key shuffles for the rival or takes its turn. | Acting out an unsafe try only moves the drawing, and isn't covered. Nor is dropping the rival's half-taken turn from view, or what it's shown holding. |
 | Every turn that a rival takes, and every hint that's worked out, is safe and sees as far as rule 8 says. Within that many turns, it wins as soon as any turn could, and loses no sooner than it has to. One is found whenever there's a safe turn. | It's only tested which turn is picked when no win or loss is in sight, that the rival does answer, and that the page shows that hint. |
-| Nothing but a win under rule 10 is added to the logbook, and adding one loses no other. | That the page records each win and saves it is only tested. |
+| Nothing but a win under rule 10 is added to the logbook, and adding one loses no other. | That the page records each win and saves it is only tested. If two tabs save within a few milliseconds, one win may be lost. |
 
 It's also only tested that the Undo and Play again buttons call those proved functions.
 
 ## What's checked as it runs
 
-A saved game is checked as it loads, against the rules above for positions and recorded turns. One that breaks them gives way to a new game. A saved logbook is taken on trust.
+A saved game is checked as it loads, against the rules above for positions and recorded turns. One that breaks them gives way to a new game. A saved logbook is taken on trust, and one that can't be read starts again empty. If the browser refuses to save, the page says so and the game goes on.
 
 ## What's only tested
 
@@ -63,10 +68,10 @@ Besides the limits above:
 
 - That the search picks its best turn. It's compared with a search that prunes nothing, up to three turns deep in whole games, and up to five once eight straps are out. On the page, each rival answers a position in which each would choose differently.
 - That each puzzle takes just the turns that it says and has one way to begin, and that the hints solve it, by trying every line.
-- That no shuffle, held thing or hint is left over from an earlier position. Every page test checks that after each event.
-- All that the page shows: the board, the close-up, the tilt and small screens, and also the keys and saving. On drawn games, the board's buttons are compared with the safe turns, and the list after a loss with a plain model of the rules. The side view exaggerates the tilt, and uses floating point. No rule reads it.
+- That the game on the page is the one that's saved, and that no shuffle, held thing or hint is left over from an earlier position. Every page test checks those after each event.
+- All that the page shows: the board, the close-up, the tilt, phones down to 320 pixels wide and whether a try is acted out in sight, and also the keys and saving. On drawn games, the board's buttons are compared with the safe turns, and the list after a loss with a plain model of the rules. The side view exaggerates the tilt, and uses floating point. No rule reads it.
 
-No test checks how the sounds sound, or a browser that can't load the search's worker.
+No test checks how the sounds sound, or a browser that refuses to save or can't load the search's worker.
 
 ## The code
 
