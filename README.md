@@ -11,14 +11,9 @@ It's written in Stet, whose pages are experimental. It has been tried only in Ch
     stet test           # runs its tests, some of them in Chromium
     stet release        # writes the site to site/dist
 
-## Questions for the owner
-
-- **Should starting a game ask first?** Choosing an opponent or a puzzle replaces an unfinished game at once, and Undo can't bring it back.
-- **Should a win with help earn its tick?** It does, however many hints and Undos it took.
-
 ## The rules
 
-The brief leaves three things open, and these are the answers that were chosen:
+The brief leaves three things open, and the owner has settled them:
 
 - **Is the balance checked halfway through a turn?** Yes. A safe action doesn't excuse an unsafe shuffle.
 - **What if a strap would leave the point outside?** It can't. The strip that goes next is marked in amber, and a turn has to end on the green that will be left.
@@ -35,7 +30,17 @@ The rest:
 7. A new game starts dead level with nothing eaten, and either climber would have at least 12 safe turns. Play again gives the first turn to whoever began.
 8. A rival plays Blue. Dozy Doug sees one turn ahead, Steady Mabel three and Iron Ingrid five, counting both climbers' turns. Ingrid plays the puzzles, and a hint sees as far as she does.
 9. Undo takes back a shuffle that's waiting for its action, or else a person's last turn and any reply from the rival.
-10. The logbook ticks a rival who has been stranded, and a puzzle that was won within its turns.
+10. The logbook ticks a rival who has been stranded, and a puzzle that was won within its turns. Hints, Undo and Play on from here don't forfeit a tick.
+11. Starting a game or a puzzle doesn't ask first. It replaces the game on the page, and Undo can't bring that back.
+
+Looking back:
+
+12. A game or a puzzle offers Look back once a climber is stranded. It lists the turns, and shows the position before any of them, or the final one. Meanwhile nobody moves, there's no Undo or Hint, and the game, its save and the logbook stay as they are. Done, Escape, a reload or another game ends it.
+13. The climber to move has *a win in N* if they can strand the other within N of their own turns, whatever the other does. N is the least such number, and at most 3. Otherwise they have *no win in sight*. A hint names the win that it begins.
+14. A turn is a *missed win* if its mover had a win in N and it doesn't begin one, even if it wins more slowly. It's a *slip* if it leaves the other climber a win in sight, and some safe turn wouldn't have. It can be both.
+15. A marked turn comes with a better one, which is always the same. That begins the win in N if there was one, and otherwise leaves the other climber no win in sight.
+16. Look back opens at the loser's last slip. If there's none, it says so, and opens where the winner first had a win in sight. Until it knows where that is, it shows the final position, and it never leaves a position that a person has chosen.
+17. Play on from here is offered before each turn that a person took. It drops that turn and all later ones, and the same game goes on. Undo still reaches the earlier turns.
 
 ## What's proved
 
