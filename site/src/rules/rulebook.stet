@@ -129,3 +129,35 @@ pub spec fn sees_ahead(game: Game, turn: Turn, depth: Int) -> Bool {
       and wins_within(next, limit - 1) == loses_within(game, limit)
   }
 }
+
+// The mover has "a win in `length`": they can strand the other within that many turns of their own,
+// and no fewer. The other climber has a turn between each two of those.
+pub spec fn has_win_in(game: Game, length: Int) -> Bool {
+  1 <= length <= 3 and wins_within(game, 2 * length - 1) and every fewer in 1..length {
+    not wins_within(game, 2 * fewer - 1)
+  }
+}
+
+pub spec fn has_win_in_sight(game: Game) -> Bool {
+  any length in 1..=3 { has_win_in(game, length) }
+}
+
+// This turn is safe, and is the first of at most `length` that strand the other climber.
+pub spec fn begins_win_in(game: Game, turn: Turn, length: Int) -> Bool {
+  game.after(turn) is some(next) and loses_within(next, 2 * length - 2)
+}
+
+// This turn is safe, and leaves the other climber no win in sight.
+pub spec fn gives_nothing_away(game: Game, turn: Turn) -> Bool {
+  game.after(turn) is some(next) and not has_win_in_sight(next)
+}
+
+pub spec fn is_missed_win(game: Game, turn: Turn) -> Bool {
+  any length in 1..=3 { has_win_in(game, length) and not begins_win_in(game, turn, length) }
+}
+
+pub spec fn is_slip(game: Game, turn: Turn) -> Bool {
+  game.after(turn) is some(next)
+    and has_win_in_sight(next)
+    and any other: Turn { gives_nothing_away(game, other) }
+}

@@ -1,0 +1,79 @@
+// Who had a win in sight, and whether a turn threw something away.
+import ./game { Game }
+import ./rulebook { begins_win_in, gives_nothing_away, has_win_in, has_win_in_sight }
+import ./search { can_strand }
+import ./turn { Turn }
+
+// How many turns a win takes, counting only the winner's.
+pub const longest_win = 3
+pub type WinLength = Int where 1 <= it <= longest_win
+
+// What there is to say about the turn that was `played` from a position. Only this file can make
+// one.
+pub type Verdict {
+  pub readonly from: Game,
+  pub readonly played: Turn,
+  pub readonly win: WinLength?,
+  pub readonly is_missed_win: Bool,
+  pub readonly is_slip: Bool,
+  pub readonly better: Turn?,
+}
+  claim every length in 1..=3 { (@win == length) == has_win_in(@from, length) }
+  claim @is_missed_win == rulebook.is_missed_win(@from, @played)
+  claim @is_slip == rulebook.is_slip(@from, @played)
+  claim (@better is not none) == (@is_missed_win or @is_slip)
+  claim if @better is some(turn) {
+    if @win is some(length) {
+      begins_win_in(@from, turn, length)
+    } else {
+      gives_nothing_away(@from, turn)
+    }
+  }
+
+// Nothing here is left to chance, so a turn is always offered the same better one.
+pub fn judge(from: Game, played: Turn) -> Verdict {
+  require from.after(played) is not none
+  claim result.from == from and result.played == played
+
+  win = quickest_win(from)
+  is_missed_win = win is some(length) and not begins_win(from, played, length)
+  escape = if is_watertight(from, played) {
+    none
+  } else {
+    from.safe_turns().first_where(turn => is_watertight(from, turn))
+  }
+
+  better = if is_missed_win and win is some(length) {
+    from.safe_turns().first_where(turn => begins_win(from, turn, length))
+  } else {
+    escape
+  }
+
+  Verdict { from, played, win, is_missed_win, is_slip: escape is not none, better }
+}
+
+fn quickest_win(game: Game) -> WinLength? {
+  claim every length in 1..=3 { (result == length) == has_win_in(game, length) }
+
+  for length in 1..=longest_win {
+    if can_strand(game, 2 * length - 1) { return length }
+  }
+
+  none
+}
+
+fn begins_win(game: Game, turn: Turn, length: WinLength) -> Bool {
+  claim result == begins_win_in(game, turn, length)
+
+  next = game.after(turn) else return false
+  next.safe_turns().all(
+    reply => length > 1 and next.after(reply) is some(later) and can_strand(later, 2 * length - 3)
+  )
+}
+
+// Whether this turn is safe, and leaves the other climber no win in sight.
+fn is_watertight(game: Game, turn: Turn) -> Bool {
+  claim result == gives_nothing_away(game, turn)
+
+  game.after(turn) is some(next) and quickest_win(next) is none
+}
