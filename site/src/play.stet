@@ -4,7 +4,8 @@ import worker
 import ./logbook
 import ./rules/attempt { Attempt }
 import ./rules/cargo { Climber, Thing }
-import ./rules/rivals { Plan }
+import ./rules/game { Game }
+import ./rules/rivals { Hint, Plan }
 import ./rules/sitting { HalfTurn, Mode, Sitting }
 import ./rules/turn { Turn, things_in_reach }
 import ./sounds { Sound }
@@ -31,7 +32,7 @@ pub var refused: Attempt? = none
 // The attempt that the pointer or the focus is on.
 pub var previewed: Attempt? = none
 
-pub var hint: Turn? = none
+pub var hint: Hint? = none
 
 pub live current = @saved.value
 pub live game = @current.game
@@ -71,7 +72,7 @@ tested claim @saved.has_failed or (@saved.found == @current and not @saved.is_un
 // Nothing is left over from an earlier position.
 tested claim if @shuffled is some(tried) { attempt.of_shuffle(@game, tried.shuffle) == tried }
 tested claim if @held is some(thing) { @reachable.has(thing) }
-tested claim if @hint is some(advised) { @can_choose and @game.after(advised) is not none }
+tested claim if @hint is some(advised) { @can_choose and @game.after(advised.turn) is not none }
 
 pub fn choose(tried: Attempt) {
   if not tried.is_safe() { return lurch(tried) }
@@ -116,7 +117,7 @@ task take_rivals_turn {
   restart on @current
 
   await sleep(800ms)
-  plan = await think(@current, :reply) else return
+  plan = await think_of_reply(@current) else return
   @half_turn = @current.rivals_shuffle(plan.turn.shuffle)
   sounds.make(:shuffle)
   await sleep(600ms)
@@ -129,23 +130,20 @@ pub action ask_for_hint() {
   skip if running
 
   clear_turn()
-  @hint = (await think(@current, :hint))?.turn
+  @hint = await think_of_hint(@game)
 }
 
-type Question = reply | hint
-
-// The search runs in a worker if one can be had, so that the platform keeps swinging meanwhile.
-fn think(about: Sitting, question: Question) -> Plan? {
+// A search runs in a worker if one can be had, so that the platform keeps swinging meanwhile.
+fn think_of_reply(about: Sitting) -> Plan? {
   seed = random_seed()
-  found = await worker.run(() => answer(about, question, seed))
-  found else answer(about, question, seed)
+  found = await worker.run(() => about.rivals_plan(seed))
+  found else about.rivals_plan(seed)
 }
 
-fn answer(about: Sitting, question: Question, seed: u32) -> Plan? {
-  match question {
-    :reply => about.rivals_plan(seed)
-    :hint => rivals.hint(about.game, seed)
-  }
+fn think_of_hint(position: Game) -> Hint? {
+  seed = random_seed()
+  found = await worker.run(() => rivals.hint(position, seed))
+  found else rivals.hint(position, seed)
 }
 
 action lurch(tried: Attempt) {

@@ -5,6 +5,7 @@ import ./rules/grid { Direction }
 import ./rules/layout { Point }
 import ./rules/sitting { Sitting }
 import ./rules/turn { Action, Turn }
+import ./rules/verdict { WinLength }
 
 pub fn name(current: Sitting, climber: Climber) -> Text {
   match (climber, current.rival()) {
@@ -39,6 +40,10 @@ pub fn report(taken: Turn) -> Text {
   }
 
   "Shuffled {taken.shuffle.words} and {deed}."
+}
+
+pub fn prospect(win: WinLength?) -> Text {
+  if win is some(length) { "a win in {length}" } else { "no win in sight" }
 }
 
 pub fn lean(point: Point) -> Text {

@@ -62,6 +62,20 @@ fn quickest_win(game: Game) -> WinLength? {
   none
 }
 
+// The quickest win that this turn begins, if it begins one.
+pub fn win_begun(game: Game, turn: Turn) -> WinLength? {
+  claim if result is some(length) { begins_win_in(game, turn, length) }
+  claim every length in 1..=3 {
+    if begins_win_in(game, turn, length) { result is some(quickest) and quickest <= length }
+  }
+
+  for length in 1..=longest_win {
+    if begins_win(game, turn, length) { return length }
+  }
+
+  none
+}
+
 fn begins_win(game: Game, turn: Turn, length: WinLength) -> Bool {
   claim result == begins_win_in(game, turn, length)
 

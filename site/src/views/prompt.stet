@@ -2,6 +2,7 @@
 import icons { Icon }
 import ../play
 import ../rules/cargo { Climber }
+import ../rules/rivals { Hint }
 import ../words
 
 live mover = words.name(play.current, play.game.mover)
@@ -33,8 +34,9 @@ fn advice() -> Text {
 
   if play.loser is not none { return "{@mover} can't safely reach anything." }
   if not play.can_choose { return "Looking for a way to leave you stranded…" }
-  if play.hint is some(hint) and (play.shuffled?.shuffle else hint.shuffle) == hint.shuffle {
-    return "Hint: shuffle {hint.shuffle.words}. {words.command(hint.action)}."
+  if play.hint is some(Hint { turn, win }) and (play.shuffled?.shuffle else turn.shuffle) == turn.shuffle {
+    promise = if win is none { "" } else { ", for {words.prospect(win)}" }
+    return "Hint: shuffle {turn.shuffle.words}. {words.command(turn.action)}{promise}."
   }
 
   if play.shuffled is none {

@@ -1,6 +1,6 @@
 import test_tabs { BrowserTab, css, open_tab, wait }
 import ../page_fixtures { advice, click_each, headline, open_game, open_saved }
-import ../rules/fixtures { as_saved, drawn }
+import ../rules/fixtures { as_saved, blameless_loss, drawn }
 import ../rules/game { Game }
 import ../rules/rivals { Rival }
 
@@ -63,16 +63,30 @@ test "following the hints solves a puzzle" {
   set_time_limit(120s)
   (title, turns) = each(("Hard cheese", 2), ("Daily bread", 3))
   tab = open_puzzle(title)
-  for _ in 0..turns {
+  for taken in 0..turns {
     expect tab.count(css(".hinted")) == 0
     tab.click("Hint")
     wait(100ms)
     expect advice(tab).starts_with("Hint: shuffle ")
+    expect advice(tab).ends_with(", for a win in {turns - taken}.")
     for _ in 0..3 { tab.click(css(".hinted")) }
     wait(2s)
   }
 
   expect headline(tab) == "Solved!"
+}
+
+test "a hint names the win that it begins, and only then" {
+  set_time_limit(120s)
+  tab = open_puzzle("Daily bread")
+  tab.click("Hint")
+  wait(100ms)
+  expect advice(tab) == "Hint: shuffle left. Slide the loaf toward the drop, for a win in 3."
+
+  other = open_saved(as_saved(:friends, blameless_loss().opening()))
+  other.click("Hint")
+  wait(100ms)
+  expect advice(other).starts_with("Hint: shuffle ") and not advice(other).contains("win")
 }
 
 test "a hint that comes after the turn has been taken is dropped" {

@@ -29,7 +29,7 @@ pub view Targets() {
 }
 
 fn is_hinted(tried: Attempt) -> Bool {
-  hint = play.hint else return false
+  hint = play.hint?.turn else return false
   tried.shuffle == hint.shuffle and (tried.action is none or tried.action == hint.action)
 }
 
