@@ -131,6 +131,34 @@ fn Sitting.after(self, turn: Turn) -> Sitting? {
   Sitting { ..self, game: try @game.after(turn), steps: @steps + [Step { from: @game, turn }] }
 }
 
+// The sitting as it was when only so many turns had been taken.
+pub fn Sitting.rewound(self, turns: Size) -> Sitting {
+  require turns <= @steps.size
+  claim result.mode == @mode and result.steps == @steps[..turns]
+  claim result.game == if turns == @steps.size { @game } else { @steps[turns].from }
+
+  Sitting { ..self, game: position_after(turns, @steps, @game), steps: @steps[..turns] }
+}
+
+// The sitting to play on from, without the turn at this index or any later one. Returns none unless
+// a person took that turn.
+pub fn Sitting.resumed(self, at: Size) -> Sitting? {
+  claim (result is not none) == (at < @steps.size and not is_rivals_turn(@mode, @steps[at].from))
+  claim if result is some(earlier) { earlier == @rewound(at) }
+
+  step = try @steps.get(at)
+  if @is_person(step.from.mover) { @rewound(at) } else { none }
+}
+
+// Rewinding to a turn gives back the very sitting that it was taken in, and no later turn changes
+// that.
+pub proof fn rewinding_restores(before: Sitting, turn: Turn, earlier: Size) {
+  claim if before.after(turn) is some(next) {
+    next.rewound(before.steps.size) == before
+      and if earlier <= before.steps.size { next.rewound(earlier) == before.rewound(earlier) }
+  }
+}
+
 // Goes back to before the last turn that a person took, if there was one.
 pub fn Sitting.undone(self) -> Sitting? {
   claim (result is none) == every step in @steps { is_rivals_turn(@mode, step.from) }
@@ -149,7 +177,7 @@ pub fn Sitting.undone(self) -> Sitting? {
   }
 
   at = try @steps.find_last_where(step => @is_person(step.from.mover))
-  Sitting { ..self, game: @steps[at].from, steps: @steps[..at] }
+  @rewound(at)
 }
 
 // Undo gives back the very sitting that a person took their turn in, with or without a reply.

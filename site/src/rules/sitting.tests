@@ -1,4 +1,4 @@
-import ./fixtures { as_saved, played }
+import ./fixtures { as_saved, blameless_loss, played }
 
 const solution = Turn { shuffle: :left, action: :eat(:pancakes) }
 
@@ -45,4 +45,14 @@ test "a saved puzzle loads only if it began from that puzzle's position" {
   expect load(:puzzle(:one_more_bite), ending, steps: [step]) is not none
   expect load(:puzzle(:boiling_point), ending, steps: [step]) is none
   expect load(:puzzle(:one_more_bite), ending) is none
+}
+
+test "rewinding gives the sitting that each turn was taken in" {
+  (mode, turns) = (each(Mode.friends, :puzzle(:one_more_bite)), each(0..=3))
+  expect after_each(mode, late_win).rewound(turns) == after_each(mode, late_win[..turns])
+}
+
+test "a game can be resumed only before a person's turn" {
+  expect [0, 1, 2, 3, 4, 5, 6].filter(at => blameless_loss().resumed(at) is not none) == [0, 2, 4]
+  expect after_each(:friends, late_win).resumed(1) == after_each(:friends, late_win[..1])
 }
