@@ -71,19 +71,21 @@ html, body { background: #1e1830 }
 
 @media (width < 46rem) {
   .page { padding-inline: 0.5rem }
-  .masthead { flex-direction: column; align-items: stretch; padding-bottom: 0.25rem }
+  .masthead { flex-direction: column; align-items: stretch; gap: 0; padding-block: 0.3rem 0.15rem }
   .masthead hgroup { justify-content: center }
   .masthead nav { flex-wrap: wrap }
   .masthead nav button:not(.icon) { flex: auto; padding-inline: 0 }
 
-  .table { display: flex; flex-direction: column; align-items: stretch; gap: 0.5rem }
+  /* The side view and the close-up share a row, so that the prompt and the board fit under them. */
+  .table { display: flex; flex-wrap: wrap; align-items: stretch; justify-content: center; gap: 0.5rem }
   .watching, .playing { display: contents }
-  .gauge { order: 1 }
-  .inquest, .climbers { order: 2 }
+  .side-view, .dial { width: calc(50% - 0.25rem) }
+  .prompt, .board, .legend, .inquest, .climbers { width: 100% }
+  .legend, .climbers { order: 1 }
 
   /* After a loss the board stays in sight to act out each try, and leaves the list half the window. */
   html:has(.inquest) { scroll-padding-top: 50svh }
-  .table:has(.inquest) .board { position: sticky; top: 0; z-index: 1; align-self: center; width: min(100%, 64svh) }
+  .table:has(.inquest) .board { position: sticky; top: 0; z-index: 1; width: min(100%, 64svh) }
 }
 
 @media (prefers-reduced-motion: reduce) {

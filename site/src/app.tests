@@ -1,6 +1,6 @@
 import json
 import test_tabs { BrowserTab, css, open_tab, wait }
-import ./page_fixtures { headline, leaning, open_game, open_phone }
+import ./page_fixtures { click_each, headline, is_in_sight, leaning, open_game, open_phone }
 import ./rules/puzzles { Puzzle }
 import ./rules/rivals { Rival }
 import ./rules/sitting { Mode }
@@ -54,8 +54,23 @@ test "on a phone, Mute is on the screen and a puzzle's tick is inside its tile" 
   expect not tab.overflows_horizontally(css(".tile:has(.conquered)"))
 }
 
+test "on a phone, the prompt, the board, the notch counts and the tilt are in sight together"
+    with test_tabs {
+  set_time_limit(120s)
+  tab = open_phone(375, height: 667)
+  click_each(tab, ["Puzzles", css(".tile strong", text: "One more bite")])
+  expect tab.count(css(".cloth")) == 35 and tab.count(css(".room")) == 4
+  for label in ["Hint", "Shuffle left", "Reach for the pancakes", "Eat the pancakes"] {
+    tab.click(label)
+    for part in [".prompt", ".cloth", ".room", ".side-view"] { expect is_in_sight(tab, part, 667) }
+  }
+}
+
+// On a phone, the close-up's panel is laid out as its two halves.
 fn does_everything_fit(tab: BrowserTab) -> Bool {
-  not tab.overflows_horizontally(css("html, nav, dialog, .panel, .tile"))
+  not tab.overflows_horizontally(
+    css("html, nav, dialog, .panel:not(.gauge), .dial, .legend, .tile")
+  )
 }
 
 test "nothing spills sideways on a phone, in any dialog or at a game's end" with test_tabs {

@@ -26,10 +26,10 @@ pub fn open_saved(saved: Str) -> BrowserTab {
 }
 
 // A touch screen gets larger text and buttons than a narrow window does.
-pub fn open_phone(width: Int) -> BrowserTab {
+pub fn open_phone(width: Int, height: Int = 740) -> BrowserTab {
   tab = open_blank_tab()
   tab.add_touch_screen()
-  tab.resize(width, 740)
+  tab.resize(width, height)
   tab.visit("/")
   tab
 }
@@ -57,4 +57,11 @@ pub fn click_each(tab: BrowserTab, labels: [Str]) {
 // This turn is safe from `leaning`, and leaves Blue a reply.
 pub fn slide_the_kettle(tab: BrowserTab) {
   click_each(tab, ["Shuffle right", "Reach for the kettle", "Slide the kettle left"])
+}
+
+// Whether there's a match, and the whole of every match is in a window that's this high.
+pub fn is_in_sight(tab: BrowserTab, selector: Str, height: Int) -> Bool {
+  boxes = tab.bounding_boxes(css(selector))
+  not boxes.is_empty()
+    and boxes.all(box => box.height > 0.0 and box.y >= 0.0 and box.y + box.height <= F64(height))
 }

@@ -133,9 +133,9 @@ pub spec fn sees_ahead(game: Game, turn: Turn, depth: Int) -> Bool {
 // The mover has "a win in `length`": they can strand the other within that many turns of their own,
 // and no fewer. The other climber has a turn between each two of those.
 pub spec fn has_win_in(game: Game, length: Int) -> Bool {
-  1 <= length <= 3 and wins_within(game, 2 * length - 1) and every fewer in 1..length {
-    not wins_within(game, 2 * fewer - 1)
-  }
+  1 <= length <= 3
+    and wins_within(game, 2 * length - 1)
+    and every fewer in 1..length { not wins_within(game, 2 * fewer - 1) }
 }
 
 pub spec fn has_win_in_sight(game: Game) -> Bool {
@@ -153,7 +153,9 @@ pub spec fn gives_nothing_away(game: Game, turn: Turn) -> Bool {
 }
 
 pub spec fn is_missed_win(game: Game, turn: Turn) -> Bool {
-  any length in 1..=3 { has_win_in(game, length) and not begins_win_in(game, turn, length) }
+  any length in 1..=3 {
+    has_win_in(game, length) and not begins_win_in(game, turn, length)
+  }
 }
 
 pub spec fn is_slip(game: Game, turn: Turn) -> Bool {

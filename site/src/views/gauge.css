@@ -6,6 +6,7 @@
   padding: 0.4rem 1rem 0.4rem 0.4rem;
 }
 
+.dial { container-type: inline-size }
 svg { display: block; width: 100%; max-height: 13.5rem; overflow: visible }
 h2 { margin: 0; font-size: 1.15rem }
 p { margin: 0.45rem 0 0; color: var(--muted-foreground); font-size: 0.85rem; line-height: 1.3 }
@@ -27,6 +28,19 @@ p { margin: 0.45rem 0 0; color: var(--muted-foreground); font-size: 0.85rem; lin
 .notches { fill: var(--foreground); font-size: 4.6px; font-weight: 700 }
 .over .notches { fill: var(--unsafe) }
 
-@media (width < 32rem), (46rem <= width < 62rem) {
+@container (width < 200px) {
+  .room { font-size: 4.6px }
+  .notches { font-size: 6.6px }
+}
+
+@media (46rem <= width < 62rem) {
   .gauge { grid-template-columns: minmax(0, 1fr); gap: 0.25rem; padding: 0.4rem 1rem 0.75rem }
+}
+
+/* On a phone the close-up goes beside the side view, and its legend goes under the board. */
+@media (width < 46rem) {
+  .gauge { display: contents }
+  .dial, .legend { border-radius: var(--panel-radius); background: var(--card) }
+  .dial { align-content: center; padding-inline: 0.25rem }
+  .legend { padding: 0.75rem 1rem }
 }

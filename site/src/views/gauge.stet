@@ -13,15 +13,17 @@ table label_position(edge: Direction) -> (Int, Int) {
 
 pub view Gauge() {
   <section class="gauge panel">
-    <svg viewBox="-36 -25 72 50" role="group" aria-label="A close-up of the safe patch">
-      <PatchBox class="lost" patch={widest}/>
-      <PatchArea/>
-      <Ruling/>
-      <Preview/>
-      <BalanceMark radius={1.3}/>
-      for edge in Direction.all { <Room edge={edge}/> }
-    </svg>
-    <div>
+    <div class="dial">
+      <svg viewBox="-36 -25 72 50" role="group" aria-label="A close-up of the safe patch">
+        <PatchBox class="lost" patch={widest}/>
+        <PatchArea/>
+        <Ruling/>
+        <Preview/>
+        <BalanceMark radius={1.3}/>
+        for edge in Direction.all { <Room edge={edge}/> }
+      </svg>
+    </div>
+    <div class="legend">
       <h2>"Notches to spare"</h2>
       <p>"Anything that moves one square takes the point along by its own weight."</p>
       <p class="key staying">"End your turn on the green. Its edge counts."</p>
@@ -67,7 +69,7 @@ view Room(edge: Direction) {
     if edge.dx == 0 {
       <tspan>{edge.name}</tspan>
     } else {
-      <tspan x={@at.0} dy="3.5">{edge.name}</tspan>
+      <tspan x={@at.0} dy="1.15em">{edge.name}</tspan>
     }
   </text>
 }

@@ -34,7 +34,8 @@ fn advice() -> Text {
 
   if play.loser is not none { return "{@mover} can't safely reach anything." }
   if not play.can_choose { return "Looking for a way to leave you stranded…" }
-  if play.hint is some(Hint { turn, win }) and (play.shuffled?.shuffle else turn.shuffle) == turn.shuffle {
+  if play.hint is some(Hint { turn, win })
+      and (play.shuffled?.shuffle else turn.shuffle) == turn.shuffle {
     promise = if win is none { "" } else { ", for {words.prospect(win)}" }
     return "Hint: shuffle {turn.shuffle.words}. {words.command(turn.action)}{promise}."
   }

@@ -1,4 +1,4 @@
-.side-view { position: relative; margin: 0 }
+.side-view { position: relative; container-type: inline-size; margin: 0 }
 svg { display: block; width: 100%; border-radius: var(--panel-radius) }
 
 figcaption {
@@ -19,6 +19,14 @@ figcaption {
 .buckle { stroke: var(--ink); stroke-width: 8; stroke-dasharray: 3.5 200; transition: stroke-dashoffset 0.6s }
 .thing { scale: 0.72; transition: scale 0.5s ease-in, translate 0.3s }
 .thing.eaten { scale: 0; translate: 0 -44px }
+
+/* In a small picture, whatever has to be read is drawn larger. */
+@container (width < 260px) {
+  figcaption { inset: auto 0 0; padding: 0.15rem 0.4rem; border-radius: 0 0 var(--panel-radius) var(--panel-radius); font-size: 0.65rem; line-height: 1.1; text-align: center; text-wrap: balance }
+  .inset { scale: 1.6 }
+  .inset text { font-size: 17px }
+  svg :global(.balloon) { scale: 2 }
+}
 
 @keyframes breeze {
   from { rotate: -0.4deg }

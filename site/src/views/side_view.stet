@@ -173,7 +173,7 @@ view Speech() {
 
 // A tilt toward the wall or the drop is hard to judge from the front, so this shows it end on.
 view EndOn() {
-  <g transform="translate(56 56)">
+  <g class="inset" transform="translate(56 56)">
     <circle r="44" fill="#2b2140" stroke="#fff3e2" stroke-width="2"/>
     <path d="M-30-31a43 43 0 0 0 0 62z" fill="#c97b5c"/>
     <g class="end-on" transform="translate(4 10) rotate({@pitch.to_fixed(1)})">

@@ -40,7 +40,9 @@
 .to-left { rotate: -90deg }
 .to-right { rotate: 90deg }
 .to-drop { rotate: 180deg }
-.mouthful { position: absolute; bottom: 0; padding-inline: 0.9em; font-size: 0.62em; font-weight: 700; line-height: 1 }
+
+/* This keeps to the top of the climber's square, clear of their weight. */
+.mouthful { position: absolute; top: 0; padding-inline: 0.9em; font-size: 0.62em; font-weight: 700; line-height: 1 }
 .unsafe .disc { border-color: #c22f3e; background: #ffe4e0; color: #c22f3e; box-shadow: none }
 :is(.dead-end, .back) .disc { border: 2px dashed #7d6a55; background: none; color: #6b5844; box-shadow: none }
 small { position: absolute; bottom: 0; color: #6b5844; font-size: 0.5em; line-height: 1.2; white-space: nowrap }

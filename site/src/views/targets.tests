@@ -1,5 +1,5 @@
-import test_tabs { BrowserTab, css }
-import ../page_fixtures { open_game, open_saved }
+import test_tabs { BrowserTab, css, wait }
+import ../page_fixtures { click_each, open_game, open_phone, open_saved }
 import ../rules/fixtures { as_saved, random_game }
 import ../rules/grid { Direction }
 import ../rules/turn { Turn }
@@ -62,4 +62,20 @@ test "each button lies on the square that it's about" {
   tab.click("Reach for the melon")
   expect is_over(tab, "Eat the melon", 2, 0)
   expect is_over(tab, "Slide the melon toward the wall", 1, -2)
+}
+
+test "the Eat button covers nobody's weight" {
+  set_time_limit(120s)
+  tab = open_phone(each(320, 375, 1280))
+  click_each(tab, ["Puzzles", css(".tile strong", text: "One more bite")])
+  click_each(tab, ["Shuffle left", "Reach for the pancakes"])
+  wait(1s)
+  expect tab.texts(css("[data-piece=red] .weight")) == ["6"]
+  eat = tab.bounding_box(css(".mouthful"))
+  for weight in tab.bounding_boxes(css(".weight text")) {
+    expect weight.y >= eat.y + eat.height
+      or eat.y >= weight.y + weight.height
+      or weight.x >= eat.x + eat.width
+      or eat.x >= weight.x + weight.width
+  }
 }
