@@ -37,6 +37,7 @@ pub var hint: Hint? = none
 pub live current = @saved.value
 pub live game = @current.game
 pub live loser = @game.loser()
+pub live is_over = @current.game.loser() is not none
 pub live can_choose = @loser is none and @current.is_person(@game.mover)
 pub live can_undo = @current.undone() is not none or (@can_choose and @shuffled is not none)
 

@@ -26,10 +26,21 @@ pub view Gauge() {
     <div class="legend">
       <h2>"Notches to spare"</h2>
       <p>"Anything that moves one square takes the point along by its own weight."</p>
-      <p class="key staying">"End your turn on the green. Its edge counts."</p>
+      <p class="key staying">
+        if play.is_over {
+          "A turn had to end on the green."
+        } else {
+          "End your turn on the green. Its edge counts."
+        }
+      </p>
       if play.game.patch() != play.game.next_patch() {
         <p class="key going">
-          "The {next_strap(play.game.straps_out).name} strap goes next, and takes {strap_length} notches."
+          "The {next_strap(play.game.straps_out).name} strap "
+          if play.is_over {
+            "was next to go."
+          } else {
+            "goes next, and takes {strap_length} notches."
+          }
         </p>
       }
     </div>

@@ -29,7 +29,16 @@ test "pointing at a choice shows where the point would go" {
 
 test "the close-up agrees with the words that refuse a shuffle" {
   tab = open_game(leaning, 13)
-  tab.click("The shuffle itself 3 right")
+  tab.click("The shuffle itself 3 notches past the right edge")
   expect advice(tab) == "Whoa! That would put the balance 3 notches past the right edge."
   expect tab.texts(css(".room.over")) == ["-3 right"]
+}
+
+test "after the end, the close-up asks nobody to end a turn" {
+  expect open_game(leaning, 9).texts(css(".key")) == [
+    "End your turn on the green. Its edge counts.",
+    "The right strap goes next, and takes 3 notches.",
+  ]
+  expect open_game(leaning, 13).texts(css(".key"))
+    == ["A turn had to end on the green.", "The right strap was next to go."]
 }

@@ -5,6 +5,6 @@ h2 { margin: 0; font-size: 1.1rem }
 h3 { margin: 0 0 0.2rem; border-bottom: 1px solid var(--border); font-size: 0.9rem; line-height: 1.7 }
 p, button { margin: 0; color: var(--muted-foreground); font-size: 0.85rem }
 
-button { display: flex; justify-content: space-between; gap: 0.5rem; width: 100%; padding-block: 0.25rem; text-align: start }
+button { display: flex; flex-wrap: wrap; gap: 0 0.5rem; width: 100%; padding-block: 0.25rem; text-align: start }
 button:hover { color: var(--foreground) }
-strong { color: var(--unsafe); white-space: nowrap }
+strong { margin-inline-start: auto; color: var(--unsafe); white-space: nowrap }

@@ -8,7 +8,7 @@ import ../words
 pub view Inquest() {
   <section class="inquest panel">
     <h2>"Was there really no way out?"</h2>
-    <p>"Here's every try, and how many notches past an edge it lands. Press one to feel it."</p>
+    <p>"Here's every try, and where it would put the balance. Press one to feel it."</p>
     <div class="shuffles">
       for direction in Direction.all {
         <section class="shuffle-{direction.name}">
@@ -34,8 +34,6 @@ view Findings(direction: Direction) {
 }
 
 view Try(tried: Attempt, label: Str) {
-  live overshoot = tried.overshoot()
-
   <button
     class="plain"
     on.click={play.choose(tried)}
@@ -43,6 +41,6 @@ view Try(tried: Attempt, label: Str) {
     on.pointerleave={play.preview(none)}
   >
     "{label} "
-    <strong>"{@overshoot.1} {@overshoot.0.name}"</strong>
+    <strong>{words.overshoot(tried)}</strong>
   </button>
 }

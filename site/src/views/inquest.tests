@@ -20,17 +20,18 @@ test "a loss lists every shuffle and action, and why it fails" {
   expect headline(tab) == "Iron Ingrid wins breakfast"
   expect advice(tab) == "You can't safely reach anything."
   expect tab.texts(css(".shuffle-left p, .shuffle-drop p")) == ["That square is taken."; 2]
-  expect tab.texts(css(".shuffle-right button")) == ["The shuffle itself 3 right"]
+  expect tab.texts(css(".shuffle-right button"))
+    == ["The shuffle itself 3 notches past the right edge"]
   expect tab.texts(css(".shuffle-wall button")) == [
-    "Eat the melon 3 wall",
-    "Slide the melon left 3 wall",
-    "Slide the melon toward the wall 7 wall",
+    "Eat the melon 3 notches past the wall edge",
+    "Slide the melon left 3 notches past the wall edge",
+    "Slide the melon toward the wall 7 notches past the wall edge",
   ]
 }
 
 test "a try is acted out, and changes nothing" {
   tab = open_game(cornered, 10)
-  tab.click("Slide the melon toward the wall 7 wall")
+  tab.click("Slide the melon toward the wall 7 notches past the wall edge")
   expect tab.is_visible("Leaning 12 right and 16 toward the wall")
   wait(2s)
   expect tab.is_visible("Leaning 12 right and 6 toward the wall")
@@ -48,7 +49,7 @@ test "on a phone, a try is acted out where it can be seen" {
   set_time_limit(120s)
   tab = open_game(cornered, 10)
   tab.resize(390, 664)
-  tab.click("Slide the melon toward the wall 7 wall")
+  tab.click("Slide the melon toward the wall 7 notches past the wall edge")
   expect is_platform_in_sight(tab, 664)
 }
 
@@ -156,7 +157,7 @@ fn moved(
   loads
 }
 
-// The notches past the worst edge, as in "3 wall", or none if these loads are safe.
+// The notches past the worst edge, in words, or none if these loads are safe.
 fn tipping(loads: Map<(Int, Int), Int>, turns: Int) -> Text? {
   var worst: Text? = none, most = 0
   for i, way in ways {
@@ -167,7 +168,8 @@ fn tipping(loads: Map<(Int, Int), Int>, turns: Int) -> Text? {
 
     for square, weight in loads { lean += weight * (square.0 * way.dx + square.1 * way.dy) }
     if lean - extent > most {
-      (worst, most) = ("{lean - extent} {way.edge}", lean - extent)
+      most = lean - extent
+      worst = "{most} {if most == 1 { "notch" } else { "notches" }} past the {way.edge} edge"
     }
   }
 
