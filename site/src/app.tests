@@ -24,6 +24,18 @@ test "no address in the document leaves the site's folder" {
   }
 }
 
+test "each rival has a look of their own, wherever they're drawn" with test_tabs {
+  tab = open_game(leaning, 0)
+  expect tab.count(css("[data-look]")) == 0
+  for rival in Rival.all {
+    look = "[data-look={rival.name}]"
+    tab.click("New game")
+    tab.click(css(".tile[aria-label='{rival.title}']:has({look})"))
+    expect tab.count(css("[data-look]")) == 2
+    expect tab.count(css(".board .blue {look}, .side-view .blue {look}")) == 2
+  }
+}
+
 test "muting is remembered" with test_tabs {
   tab = open_tab("/")
   tab.click("Mute")

@@ -73,7 +73,12 @@ view ClimberPiece(climber: Climber) {
 
   <Piece name={climber.name} square={play.layout.seat(climber)} weight={@weight}>
     <g transform="translate(0 38)">
-      <ClimberArt climber={climber} weight={@weight} mood={mood_of(climber)}/>
+      <ClimberArt
+        climber={climber}
+        rival={play.current.rival()}
+        weight={@weight}
+        mood={mood_of(climber)}
+      />
     </g>
   </Piece>
 }

@@ -31,7 +31,7 @@ pub view NewGame(on.close) {
           is_beaten={logbook.has(:versus(rival))}
           on.click={start(:versus(rival))}
         >
-          <ClimberArt climber={:blue} mood={portrait_mood(rival)}/>
+          <ClimberArt climber={:blue} rival={rival} mood={portrait_mood(rival)}/>
         </Opponent>
       }
       <Opponent title="A friend" about="Take turns on this screen." on.click={start(:friends)}>

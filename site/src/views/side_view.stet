@@ -154,7 +154,12 @@ view Passenger(figure: Figure) {
     match figure.load {
       // A climber leans back against the slope.
       :climber(climber) => <g transform="skewX({@roll * 0.9})">
-        <ClimberArt climber={climber} weight={play.layout.weight(climber)} mood={mood_of(climber)}/>
+        <ClimberArt
+          climber={climber}
+          rival={play.current.rival()}
+          weight={play.layout.weight(climber)}
+          mood={mood_of(climber)}
+        />
       </g>
       :thing(thing) => <g class="thing" class.eaten={play.layout.place(thing) is :inside(_)}>
         <ThingArt thing={thing}/>
