@@ -69,6 +69,14 @@ html, body { background: #1e1830 }
 .conquered { color: var(--safe); white-space: nowrap }
 .tile small { display: block; color: var(--muted-foreground); font-weight: 400 }
 
+/* While looking back, the side view and the close-up share a row, and leave the rest to the turns. */
+@media (width >= 46rem) {
+  .looking-back .watching { grid-template: auto minmax(0, 1fr) / repeat(2, minmax(0, 1fr)); max-height: calc(100dvh - 4.5rem) }
+  .looking-back .gauge { grid-template-columns: minmax(0, 1fr); padding: 0.4rem }
+  .looking-back .legend { display: none }
+  .turn-list { grid-column: span 2 }
+}
+
 @media (width < 46rem) {
   .page { padding-inline: 0.5rem }
   .masthead { flex-direction: column; align-items: stretch; gap: 0; padding-block: 0.3rem 0.15rem }
@@ -80,8 +88,10 @@ html, body { background: #1e1830 }
   .table { display: flex; flex-wrap: wrap; align-items: stretch; justify-content: center; gap: 0.5rem }
   .watching, .playing { display: contents }
   .side-view, .dial { width: calc(50% - 0.25rem) }
-  .prompt, .board, .legend, .inquest, .climbers { width: 100% }
-  .legend, .climbers { order: 1 }
+  .prompt, .commentary, .board, .legend, .inquest, .turn-list, .climbers { width: 100% }
+  .turn-list { order: 1 }
+  .legend, .climbers { order: 2 }
+  .looking-back .masthead p { display: none }
 
   /* After a loss the board stays in sight to act out each try, and leaves the list half the window. */
   html:has(.inquest) { scroll-padding-top: 50svh }

@@ -1,11 +1,13 @@
 import icons { Icon }
 import site
 import ./keys
+import ./look_back
 import ./play
 import ./rules/sitting { Sitting }
 import ./sounds
 import ./views/board { Board }
 import ./views/climbers { Climbers }
+import ./views/commentary { Commentary }
 import ./views/gauge { Gauge }
 import ./views/help { Help }
 import ./views/inquest { Inquest }
@@ -13,6 +15,7 @@ import ./views/new_game { NewGame }
 import ./views/prompt { Prompt }
 import ./views/puzzle_list { PuzzleList }
 import ./views/side_view { SideView }
+import ./views/turn_list { TurnList }
 
 // The built site works from any folder.
 const config = site.Config { base: "./" }
@@ -26,14 +29,18 @@ type Popup = closed | new_game | puzzles | help
 var popup = Popup.closed
 
 view Page() {
-  <div class="page dark" on.keydown={keys.press(event)}>
+  <div class="page dark" class.looking-back={look_back.is_open} on.keydown={keys.press(event)}>
     <Masthead/>
     <main class="table">
-      <div class="watching"><SideView/><Gauge/></div>
+      <div class="watching">
+        <SideView/>
+        <Gauge/>
+        if look_back.is_open { <TurnList/> }
+      </div>
       <div class="playing">
-        <Prompt/>
+        if look_back.is_open { <Commentary/> } else { <Prompt/> }
         <Board/>
-        if play.loser is not none { <Inquest/> }
+        if play.is_over and not look_back.is_open { <Inquest/> }
         <Climbers/>
       </div>
     </main>

@@ -1,5 +1,6 @@
 // Playing by keyboard.
 import widgets/shortcuts { Command }
+import ./look_back
 import ./play
 import ./rules/grid { Direction }
 
@@ -16,16 +17,35 @@ pub const commands: List<Command<Order>> = [
   Command { id: Order.hint, label: "Hint", keys: "h" },
 ]
 
+pub type Browse = previous | next | done
+
+pub const look_back_commands: List<Command<Browse>> = [
+  Command { id: Browse.previous, label: "Look back at the previous turn", keys: "left" },
+  Command { id: Browse.next, label: "Look back at the next turn", keys: "right" },
+  Command { id: Browse.done, label: "Stop looking back", keys: "escape" },
+]
+
 var listener = shortcuts.Listener()
 
 live available = commands.filter(command => play.loser is none or command.id == :undo)
 
 pub fn press(event: KeyEvent) {
+  if look_back.is_open { return browse(event) }
+
   order = @listener.press(event, @available) else return
 
   // A key that's held down would otherwise go on into the next climber's turn.
   if event.repeat { return }
   if play.can_choose or order == :undo { obey(order) }
+}
+
+fn browse(event: KeyEvent) {
+  order = @listener.press(event, look_back_commands) else return
+  match order {
+    :previous => look_back.previous()
+    :next => look_back.next()
+    :done => look_back.close()
+  }
 }
 
 fn obey(order: Order) {

@@ -1,11 +1,7 @@
-import test_tabs { BrowserTab, css, wait }
-import ./page_fixtures { headline, leaning, open_game }
+import test_tabs { css, wait }
+import ./page_fixtures { headline, leaning, open_game, press_each }
 
 with test_tabs
-
-fn press_each(tab: BrowserTab, keys: Str) {
-  for key in keys.words() { tab.press(key) }
-}
 
 test "whole turns can be taken by keyboard" {
   tab = open_game(leaning, 0)

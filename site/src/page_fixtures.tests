@@ -1,6 +1,7 @@
+import json
 import test_tabs { BrowserTab, css, open_blank_tab, open_tab }
 import ./rules/fixtures { as_saved, red_to_move }
-import ./rules/sitting { Mode }
+import ./rules/sitting { Mode, Sitting }
 
 // Blue weighs 18, and sits in the middle. The point is 12 notches right, and 6 toward the drop.
 pub const leaning = """
@@ -65,3 +66,19 @@ pub fn is_in_sight(tab: BrowserTab, selector: Str, height: Int) -> Bool {
   not boxes.is_empty()
     and boxes.all(box => box.height > 0.0 and box.y >= 0.0 and box.y + box.height <= F64(height))
 }
+
+pub fn press_each(tab: BrowserTab, keys: Str) {
+  for key in keys.words() { tab.press(key) }
+}
+
+pub fn look_back_over(played: Sitting) -> BrowserTab {
+  tab = open_saved(json.encode(played))
+  tab.set_frame_rate(4)
+  tab.click("Look back")
+  tab
+}
+
+// Presses a turn in the list, by its number.
+pub fn press_turn(tab: BrowserTab, number: Int) { tab.click(css(".turn-list li:nth-child({number}) button")) }
+
+pub fn moment(tab: BrowserTab) -> Text { tab.texts(css(".commentary h2")).join("") }

@@ -2,6 +2,7 @@
 import storage
 import worker
 import ./logbook
+import ./look_back
 import ./rules/attempt { Attempt }
 import ./rules/cargo { Climber, Thing }
 import ./rules/game { Game }
@@ -35,10 +36,14 @@ pub var previewed: Attempt? = none
 pub var hint: Hint? = none
 
 pub live current = @saved.value
-pub live game = @current.game
-pub live loser = @game.loser()
 pub live is_over = @current.game.loser() is not none
-pub live can_choose = @loser is none and @current.is_person(@game.mover)
+
+// What's drawn is the game as it stands, or an earlier moment of it while looking back.
+pub live shown = look_back.shown else @current
+pub live game = @shown.game
+pub live loser = @game.loser()
+
+pub live can_choose = not @is_over and @current.is_person(@current.game.mover)
 pub live can_undo = @current.undone() is not none or (@can_choose and @shuffled is not none)
 
 // The layout that the next choice starts from, and the one that's drawn.
@@ -69,6 +74,9 @@ pub live choices = if @shuffled is none {
 // Unless the browser refuses to save, the game on the page is the one that a reload would bring
 // back.
 tested claim @saved.has_failed or (@saved.found == @current and not @saved.is_unreadable)
+
+// Looking back leaves the game just as it found it, and nobody moves meanwhile.
+tested claim if look_back.reviewed is some(played) { played == @current and @layout == @game.layout }
 
 // Nothing is left over from an earlier position.
 tested claim if @shuffled is some(tried) { attempt.of_shuffle(@game, tried.shuffle) == tried }
@@ -112,9 +120,14 @@ pub fn start(mode: Mode, first: Climber = :red) { show(Sitting(mode, first, rand
 
 pub fn play_again() { show(@current.again(random_seed())) }
 
+pub fn start_looking_back() {
+  clear_turn()
+  look_back.open(@current)
+}
+
 // The page takes its turn a part at a time, so that it can be followed.
 task take_rivals_turn {
-  run while not @current.is_person(@game.mover)
+  run while not @current.is_person(@current.game.mover)
   restart on @current
 
   await sleep(800ms)
@@ -171,6 +184,7 @@ fn sound_of(taken: Turn, next: Sitting) -> Sound {
 
 fn show(next: Sitting) {
   clear_turn()
+  look_back.close()
   ask_for_hint.stop()
   @hint = none
   @saved.set(next)

@@ -42,6 +42,11 @@ pub fn report(taken: Turn) -> Text {
   "Shuffled {taken.shuffle.words} and {deed}."
 }
 
+// A whole turn, as in "shuffle left, eat the loaf".
+pub fn outline(taken: Turn) -> Text {
+  "shuffle {taken.shuffle.words}, {command(taken.action).lower_ascii()}"
+}
+
 pub fn prospect(win: WinLength?) -> Text {
   if win is some(length) { "a win in {length}" } else { "no win in sight" }
 }

@@ -33,7 +33,7 @@ pub fn remark() -> Remark? {
 
   if play.shuffled is not none { return none }
 
-  step = try play.current.steps.last()
+  step = try play.shown.steps.last()
   text = match step.turn.action {
     :eat(thing) => on_eating(thing)
     :slide(thing, _) => try on_sliding(thing)

@@ -21,6 +21,6 @@ view Card(climber: Climber) {
         </svg>
       }
     </header>
-    <p>{play.current.last_turn(climber).map(words.report) else "Hasn't stirred yet."}</p>
+    <p>{play.shown.last_turn(climber).map(words.report) else "Hasn't stirred yet."}</p>
   </section>
 }

@@ -33,7 +33,11 @@ pub view Help(on.close) {
       <strong>"Nobody falls."</strong>
       " An unsafe move is taken back, and you lose only when you have no safe turn at all."
     </p>
-    <details><summary>"Keys"</summary><shortcuts.Sheet commands={keys.commands}/></details>
+    <details>
+      <summary>"Keys"</summary>
+      <shortcuts.Sheet commands={keys.commands}/>
+      <shortcuts.Sheet commands={keys.look_back_commands}/>
+    </details>
     <footer><button class="primary" on.click={on.close()}>"Let's eat"</button></footer>
   </dialog.Dialog>
 }

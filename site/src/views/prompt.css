@@ -20,3 +20,9 @@ p { margin: 0; font-size: 0.95rem; line-height: 1.3 }
   h2 { flex: 1; font-size: 1.1rem; line-height: 1.1 }
   p { order: 1; width: 100%; font-size: 0.9rem }
 }
+
+/* A finished game has a button more, so its buttons go under the headline. */
+.finished { flex-wrap: wrap; gap: 0 0.3rem; justify-content: end }
+.finished [role="status"] { display: contents }
+.finished h2 { flex: 100% }
+.finished p { flex: 1 1 9rem; order: 0 }

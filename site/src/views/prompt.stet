@@ -64,7 +64,7 @@ fn advice() -> Text {
 pub view Prompt() {
   live featured = play.loser?.other() else play.game.mover
 
-  <section class="prompt panel {@featured.name}">
+  <section class="prompt panel {@featured.name}" class.finished={play.is_over}>
     <div role="status">
       <h2>{headline()}</h2>
       <p class.refusal={play.refused is not none}>{advice()}</p>
@@ -83,6 +83,9 @@ pub view Prompt() {
     <button class="ghost" aria-label="Undo" disabled={not play.can_undo} on.click={play.undo()}>
       <Icon name={icons.undo_2}/><span class="wide-only">"Undo"</span>
     </button>
+    if play.is_over {
+      <button on.click={play.start_looking_back()}><Icon name={icons.history}/>"Look back"</button>
+    }
     <Onward/>
   </section>
 }

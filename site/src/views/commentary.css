@@ -1,0 +1,19 @@
+/* The buttons come first, so that they stay under a finger as the words change. */
+.commentary {
+  min-height: 8.75rem;
+  padding-block: 0.5rem 0.4rem;
+  background: color-mix(in srgb, var(--kit) 26%, var(--card));
+  transition: background 0.4s;
+}
+
+.stepper { display: flex; gap: 0.3rem; margin-bottom: 0.3rem }
+.done { margin-inline-start: auto }
+h2 { margin: 0; font-size: 1.2rem; line-height: 1.3 }
+p { margin: 0; font-size: 0.9rem; line-height: 1.3 }
+
+@media (width < 60rem) {
+  .commentary { padding-inline: 0.6rem }
+  .stepper span { display: none }
+  h2 { font-size: 1.05rem }
+  p { font-size: 0.85rem; line-height: 1.25 }
+}
