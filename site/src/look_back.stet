@@ -1,23 +1,56 @@
 // Looking back over a finished game. This works on a copy, and has no way to the game or its save.
+import worker
 import ./rules/review { Review }
 import ./rules/sitting { Sitting }
+import ./rules/verdict { Verdict }
 
 var review: Review? = none
 pub live is_open = @review is not none
 pub live reviewed = @review?.played
 pub live last = @reviewed?.steps.size else 0
 
-// A position is known by how many turns came before it.
+pub live is_working = @review?.is_complete() == false
+pub live opening = @review?.opening()
+
+// A position is known by how many turns came before it. A person's choice outranks the opening,
+// which may be found later.
 var chosen: Size? = none
-pub live at = @chosen else @last
+
+pub live at = @chosen else match @opening {
+  some(:last_slip(turn) | :first_win(turn)) => turn
+  some(:no_turns) | none => @last
+}
+
 pub live shown = @reviewed?.rewound(@at)
 
 // The turn that was taken from the position that's shown, unless that's the final one.
 pub live step = @reviewed?.steps.get(@at)
+pub live verdict = verdict_at(@at)
 
-pub fn open(played: Sitting) { (@review, @chosen) = (Review.of(played), none) }
+// Returns none for a turn that hasn't been judged yet, and for the final position.
+pub fn verdict_at(position: Size) -> Verdict? { try @review?.verdicts.get(position) }
 
-pub fn close() { @review = none }
+pub fn open(played: Sitting) {
+  (@review, @chosen) = (Review.of(played), none)
+  judge_turns()
+}
+
+pub fn close() {
+  judge_turns.stop()
+  @review = none
+}
+
+action judge_turns() {
+  restart if running
+
+  while @review is some(so_far) and not so_far.is_complete() {
+    found = await worker.run(() => so_far.advanced())
+
+    // With no worker to be had, the page does the search itself, and hears presses in between.
+    if found is none { await sleep(50ms) }
+    @review = found else so_far.advanced()
+  }
+}
 
 pub fn go_to(position: Size) { @chosen = position }
 

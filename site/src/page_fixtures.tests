@@ -1,5 +1,5 @@
 import json
-import test_tabs { BrowserTab, css, open_blank_tab, open_tab }
+import test_tabs { BrowserTab, becomes_true, css, open_blank_tab, open_tab }
 import ./rules/fixtures { as_saved, red_to_move }
 import ./rules/sitting { Mode, Sitting }
 
@@ -75,7 +75,12 @@ pub fn look_back_over(played: Sitting) -> BrowserTab {
   tab = open_saved(json.encode(played))
   tab.set_frame_rate(4)
   tab.click("Look back")
+  wait_for_verdicts(tab)
   tab
+}
+
+pub fn wait_for_verdicts(tab: BrowserTab) {
+  expect becomes_true(60s, () => not tab.is_visible("Working out the verdicts…"))
 }
 
 // Presses a turn in the list, by its number.

@@ -10,6 +10,11 @@
 .done { margin-inline-start: auto }
 h2 { margin: 0; font-size: 1.2rem; line-height: 1.3 }
 p { margin: 0; font-size: 0.9rem; line-height: 1.3 }
+.notice { color: #ffd27a }
+
+/* The verdict goes beside the heading, if there's room. */
+[role="status"] { display: flex; flex-wrap: wrap; align-items: center; gap: 0 0.5rem }
+p:not(.verdict) { width: 100% }
 
 @media (width < 60rem) {
   .commentary { padding-inline: 0.6rem }

@@ -3,6 +3,7 @@ import ../look_back
 import ../play
 import ../rules/sitting { Step }
 import ../words
+import ./badges { Badges }
 
 fn is_beside_board() -> Bool { Window.matches_media("(width >= 46rem)") }
 
@@ -42,5 +43,6 @@ view Summary(at: Size, step: Step) {
   <span class="who {step.from.mover.name}">
     "{at + 1} {words.name(play.current, step.from.mover)}"
   </span>
+  if look_back.verdict_at(at) is some(verdict) { <Badges verdict={verdict}/> } else { <span class="badge">"…"</span> }
   <span class="what">{words.outline(step.turn)}</span>
 }

@@ -1,0 +1,86 @@
+import json
+import test_tabs { BrowserTab, css, wait }
+import ../page_fixtures { look_back_over, moment, open_saved, press_turn, wait_for_verdicts }
+import ../rules/fixtures { blameless_loss, blunders }
+
+with test_tabs
+
+fn badges(tab: BrowserTab, within: Str) -> Text { tab.texts(css("{within} .badge")).join(", ") }
+
+test "it opens at the loser's last slip, and gives each turn's verdict, marks and better turn" {
+  tab = look_back_over(blunders())
+  expect moment(tab) == "Turn 7 of 8: Red" and tab.count(css(".notice")) == 0
+  for at, (played, verdict, better) in [
+    (
+      "shuffle left, slide the saucepan left",
+      "a win in 3, missed win",
+      "shuffle left, slide the loaf toward the drop",
+    ),
+    ("shuffle left, slide the cheese toward the wall", "no win in sight", ""),
+    (
+      "shuffle right, eat the loaf",
+      "a win in 1, missed win",
+      "shuffle toward the wall, slide the skillet right",
+    ),
+    ("shuffle toward the wall, slide the cheese left", "no win in sight", ""),
+    (
+      "shuffle right, slide the doughnut left",
+      "no win in sight, slip",
+      "shuffle toward the drop, slide the doughnut toward the wall",
+    ),
+    (
+      "shuffle right, slide the skillet left",
+      "a win in 1, missed win, slip",
+      "shuffle left, slide the cheese toward the wall",
+    ),
+    (
+      "shuffle toward the drop, eat the doughnut",
+      "a win in 3, missed win, slip",
+      "shuffle left, slide the doughnut right",
+    ),
+    ("shuffle left, slide the skillet right", "a win in 1", ""),
+  ] {
+    press_turn(tab, at + 1)
+    expect badges(tab, ".commentary") == verdict
+    expect badges(tab, ".turn-list li:nth-child({at + 1})") == verdict
+    expect tab.texts(css("p.played")) == ["Played: {played}"]
+    expect tab.texts(css("p.better")).join("") == if better == "" { "" } else { "Better: {better}" }
+  }
+
+  tab.click("Next")
+  expect tab.count(css(".commentary .badge, p.played, p.better")) == 0
+}
+
+test "with no slip it says so, and opens where the winner first had a win in sight" {
+  tab = look_back_over(blameless_loss())
+  expect moment(tab) == "Turn 4 of 6: Steady Mabel"
+  expect tab.texts(css(".notice")) == ["Found no slip by the loser."]
+  expect tab.texts(css(".turn-list .badge")) == [
+    "no win in sight", "no win in sight", "no win in sight", "a win in 3", "no win in sight",
+    "a win in 1",
+  ]
+}
+
+test "while it's working it says so, answers presses and keeps to the turn that was chosen" {
+  tab = open_saved(json.encode(blameless_loss()))
+  tab.click("Look back")
+  expect moment(tab) == "The final position"
+  if each(true, false) { press_turn(tab, 6) } else { tab.press("left") }
+  expect tab.texts(css(".notice")) == ["Working out the verdicts…"]
+  always(() => moment(tab) == "Turn 6 of 6: Steady Mabel", () => wait_for_verdicts(tab))
+  expect badges(tab, ".commentary") == "a win in 1"
+
+  // The choice isn't kept for the next time.
+  tab.click("Done")
+  tab.click("Look back")
+  wait_for_verdicts(tab)
+  expect moment(tab) == "Turn 4 of 6: Steady Mabel"
+}
+
+test "verdicts that come after Done don't bring the look back again" {
+  tab = open_saved(json.encode(blameless_loss()))
+  tab.click("Look back")
+  expect tab.is_visible("Working out the verdicts…")
+  tab.click("Done")
+  always(() => tab.count(css(".commentary")) == 0, () => wait(2s))
+}
