@@ -9,6 +9,7 @@
   --safe: #8fdcab;
   --going: #ffc44d;
   --unsafe: #ff8f8f;
+  --better: #2fbf71;
 }
 
 /* It's always just before sunrise here, whatever the device prefers. */

@@ -1,15 +1,17 @@
 // The platform from above, on which the game is played.
 import ../art/climber { ClimberArt }
 import ../art/things { ThingArt }
+import ../look_back
 import ../play
 import ../rules/cargo { Climber, Thing, total_weight }
 import ../rules/grid { Square, all_squares }
 import ./marks { BalanceMark, PatchArea }
 import ./moods { mood_of }
 import ./targets { Targets }
+import ./trail { Trail }
 
 // The width of a square in the drawing, whose origin is the platform's middle.
-const cell = 100
+pub const cell = 100
 const notch = F64(cell) / F64(total_weight)
 
 pub view Board() {
@@ -20,6 +22,12 @@ pub view Board() {
       <g transform="scale({notch})"><PatchArea/></g>
       for thing in Thing.all { <ThingPiece thing={thing}/> }
       for climber in Climber.all { <ClimberPiece climber={climber}/> }
+      if look_back.step is some(step) {
+        <Trail from={step.from} turn={step.turn} kind={:played}/>
+        if look_back.verdict?.better is some(better) {
+          <Trail from={step.from} turn={better} kind={:better}/>
+        }
+      }
       <g transform="scale({notch})"><BalanceMark radius={2.9}/></g>
     </svg>
     if play.can_choose { <Targets/> }

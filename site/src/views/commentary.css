@@ -10,6 +10,11 @@
 .done { margin-inline-start: auto }
 h2 { margin: 0; font-size: 1.2rem; line-height: 1.3 }
 p { margin: 0; font-size: 0.9rem; line-height: 1.3 }
+
+/* These are the key to the arrows on the board. */
+:is(.played, .better)::before { content: ""; display: inline-block; width: 0.9rem; height: 0.7rem; margin-inline-end: 0.3rem; background: var(--kit); clip-path: polygon(0 30%, 50% 30%, 50% 0, 100% 50%, 50% 100%, 50% 70%, 0 70%) }
+p.better::before { background: var(--better) }
+
 .notice { color: #ffd27a }
 
 /* The verdict goes beside the heading, if there's room. */
