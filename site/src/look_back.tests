@@ -2,8 +2,12 @@ import json
 import test_tabs { BrowserTab, css, wait }
 import ./page_fixtures {
   click_each, headline, look_back_over, moment, open_saved, press_each, press_turn,
+  wait_for_verdicts,
 }
 import ./rules/fixtures { as_saved, blameless_loss, blunders, played_out }
+import ./rules/puzzles { Puzzle }
+import ./rules/turn { Turn }
+import ./words
 
 with test_tabs
 
@@ -136,4 +140,69 @@ test "a game that was over before it began has only its final position" {
   press_each(tab, "left right")
   expect moment(tab) == "The final position"
   expect tab.is_disabled("Previous") and tab.is_disabled("Next")
+}
+
+test "playing on drops the later turns, and the same game goes on" {
+  set_time_limit(120s)
+  tab = look_back_over(blunders())
+  press_turn(tab, 5)
+  tab.click("Play on from here")
+  for _ in 0..2 {
+    expect headline(tab) == "Red's turn" and weights(tab) == ["9", "12"]
+    expect tab.texts(css(".room")) == ["4 left", "20 right", "2 wall", "13 drop"]
+    expect tab.stored(:session, "breakfast") == json.encode(blunders().rewound(4))
+    tab.reload()
+  }
+
+  tab.click("Undo")
+  expect tab.stored(:session, "breakfast") == json.encode(blunders().rewound(3))
+  for taken in blunders().steps[3..] { take_turn(tab, taken.turn) }
+  tab.click("Look back")
+  wait_for_verdicts(tab)
+  expect tab.count(css(".who")) == 8 and moment(tab) == "Turn 7 of 8: Red"
+  expect tab.screen() == look_back_over(blunders()).screen()
+}
+
+fn take_turn(tab: BrowserTab, turn: Turn) {
+  tab.click("Shuffle {turn.shuffle.words}")
+  tab.click("Reach for the {turn.action.thing().name}")
+  tab.click(words.command(turn.action))
+}
+
+test "playing on is offered just before a person's turns, and the same rival answers" {
+  set_time_limit(120s)
+  tab = look_back_over(blameless_loss())
+  for number in 1..=7 {
+    press_turn(tab, number)
+    expect tab.is_visible("Play on from here") == (number is 1 | 3 | 5)
+  }
+
+  press_turn(tab, 5)
+  tab.click("Play on from here")
+  take_turn(tab, blameless_loss().steps[4].turn)
+  wait(3s)
+  expect headline(tab) == "Steady Mabel wins breakfast"
+}
+
+const one_more_bite = Turn { shuffle: :left, action: :eat(:pancakes) }
+
+test "playing on in a solved puzzle keeps its tick" {
+  tab = open_saved(as_saved(:puzzle(:one_more_bite), Puzzle.one_more_bite.game()))
+  take_turn(tab, one_more_bite)
+  tab.click("Look back")
+  wait_for_verdicts(tab)
+  expect tab.texts(css(".who, .turn-list .badge")) == ["1 You", "a win in 1"]
+  tab.click("Play on from here")
+  expect headline(tab) == "One more bite: win in 1 turn" and tab.is_disabled("Undo")
+  tab.click("Puzzles")
+  expect tab.texts(css(".tile:has(.conquered) strong")) == ["One more bite"]
+}
+
+test "looking back at a win earns no tick, but a win after playing on does" {
+  tab = look_back_over(played_out(:versus(:doug), Puzzle.one_more_bite.game(), [one_more_bite]))
+  press_each(tab, "right left")
+  tab.click("Play on from here")
+  expect tab.stored(:local, "logbook") is none
+  take_turn(tab, one_more_bite)
+  expect tab.stored(:local, "logbook") == `{"conquered":[{"versus":"doug"}]}`
 }

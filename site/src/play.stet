@@ -45,6 +45,7 @@ pub live loser = @game.loser()
 
 pub live can_choose = not @is_over and @current.is_person(@current.game.mover)
 pub live can_undo = @current.undone() is not none or (@can_choose and @shuffled is not none)
+pub live resumable = look_back.reviewed?.resumed(look_back.at)
 
 // The layout that the next choice starts from, and the one that's drawn.
 pub live settled = @shuffled?.layout else @game.layout
@@ -123,6 +124,10 @@ pub fn play_again() { show(@current.again(random_seed())) }
 pub fn start_looking_back() {
   clear_turn()
   look_back.open(@current)
+}
+
+pub fn play_on() {
+  if @resumable is some(earlier) { show(earlier) }
 }
 
 // The page takes its turn a part at a time, so that it can be followed.
