@@ -92,7 +92,10 @@ html, body { background: #1e1830 }
   .prompt, .commentary, .board, .legend, .inquest, .turn-list, .climbers { width: 100% }
   .turn-list { order: 1 }
   .legend, .climbers { order: 2 }
+
+  /* Nothing on the board is pressed while looking back, so it can give up room to the commentary. */
   .looking-back .masthead p { display: none }
+  .looking-back .board { width: min(100%, max(20rem, 48svh)) }
 
   /* After a loss the board stays in sight to act out each try, and leaves the list half the window. */
   html:has(.inquest) { scroll-padding-top: 50svh }

@@ -7,7 +7,7 @@
 }
 
 .stepper { display: flex; gap: 0.3rem; margin-bottom: 0.3rem }
-.done { margin-inline-start: auto }
+.play-on, .done { margin-inline-start: auto }
 h2 { margin: 0; font-size: 1.2rem; line-height: 1.3 }
 p { margin: 0; font-size: 0.9rem; line-height: 1.3 }
 
@@ -22,7 +22,9 @@ p.better::before { background: var(--better) }
 p:not(.verdict) { width: 100% }
 
 @media (width < 60rem) {
-  .commentary { padding-inline: 0.6rem }
+  .commentary { min-height: 10rem; padding-inline: 0.6rem }
+  .stepper button { padding-inline: 0.5rem; font-size: 0.85rem }
+  .stepper button:has(span) { min-width: 2.5rem }
   .stepper span { display: none }
   h2 { font-size: 1.05rem }
   p { font-size: 0.85rem; line-height: 1.25 }

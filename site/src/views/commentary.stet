@@ -25,7 +25,9 @@ pub view Commentary() {
       >
         <span>"Next"</span><Icon name={icons.chevron_right}/>
       </button>
-      if play.resumable is not none { <button on.click={play.play_on()}>"Play on from here"</button> }
+      if play.resumable is not none {
+        <button class="play-on" on.click={play.play_on()}>"Play on from here"</button>
+      }
       <button class="primary done" on.click={look_back.close()}>"Done"</button>
     </div>
     <div role="status">

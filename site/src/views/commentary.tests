@@ -1,7 +1,9 @@
 import json
 import test_tabs { BrowserTab, css, wait }
-import ../page_fixtures { look_back_over, moment, open_saved, press_turn, wait_for_verdicts }
-import ../rules/fixtures { blameless_loss, blunders }
+import ../page_fixtures {
+  is_in_sight, look_back_over, open_phone, moment, open_saved, press_turn, wait_for_verdicts,
+}
+import ../rules/fixtures { blameless_loss, blunders, random_sitting }
 
 with test_tabs
 
@@ -83,4 +85,51 @@ test "verdicts that come after Done don't bring the look back again" {
   expect tab.is_visible("Working out the verdicts…")
   tab.click("Done")
   always(() => tab.count(css(".commentary")) == 0, () => wait(2s))
+}
+
+test "on a phone, the board and the stepping buttons are in sight together at every turn" {
+  set_time_limit(120s)
+  played = each(blunders(), blameless_loss())
+  tab = open_phone(375, height: 667)
+  tab.store(:session, "breakfast", json.encode(played))
+  tab.reload()
+  tab.set_frame_rate(4)
+  tab.click("Look back")
+  wait_for_verdicts(tab)
+  next = tab.bounding_box("Next")
+  for number in 1..=played.steps.size + 1 {
+    press_turn(tab, number)
+    for part in [".board", ".commentary", ".room", ".side-view"] {
+      expect is_in_sight(tab, part, 667)
+    }
+
+    expect tab.bounding_box("Next") == next
+  }
+}
+
+test "nothing spills sideways while looking back" {
+  set_time_limit(120s)
+  tab = open_phone(each(320, 740))
+  tab.store(:session, "breakfast", json.encode(blunders()))
+  tab.reload()
+  tab.click("Look back")
+  wait_for_verdicts(tab)
+  expect tab.is_visible("Play on from here")
+  expect not tab.overflows_horizontally(css("html, .stepper, .commentary, .turn-list ol"))
+}
+
+test "in a wide window, a long list follows the keys and leaves the board in sight" {
+  set_time_limit(120s)
+  played = random_sitting(1720)
+  expect played.steps.size == 26
+  tab = look_back_over(played)
+  tab.resize(1280, 720)
+  press_turn(tab, 2)
+  tab.click("Previous")
+  for _ in played.steps {
+    tab.press("right")
+    expect is_in_sight(tab, "[aria-current], .board, .stepper", 720)
+  }
+
+  expect moment(tab) == "The final position"
 }

@@ -26,3 +26,7 @@ p { margin: 0; font-size: 0.95rem; line-height: 1.3 }
 .finished [role="status"] { display: contents }
 .finished h2 { flex: 100% }
 .finished p { flex: 1 1 9rem; order: 0 }
+
+@media (width < 60rem) {
+  .finished p { flex-basis: 100%; margin-bottom: 0.25rem }
+}

@@ -21,7 +21,7 @@ figcaption {
 .thing.eaten { scale: 0; translate: 0 -44px }
 
 /* In a small picture, whatever has to be read is drawn larger. */
-@container (width < 260px) {
+@container (width < 300px) {
   figcaption { inset: auto 0 0; padding: 0.15rem 0.4rem; border-radius: 0 0 var(--panel-radius) var(--panel-radius); font-size: 0.65rem; line-height: 1.1; text-align: center; text-wrap: balance }
   .inset { scale: 1.6 }
   .inset text { font-size: 17px }
