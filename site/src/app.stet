@@ -3,6 +3,7 @@ import site
 import ./keys
 import ./look_back
 import ./play
+import ./rules/logbook { Logbook }
 import ./rules/sitting { Sitting }
 import ./sounds
 import ./views/board { Board }
@@ -23,6 +24,9 @@ const config = site.Config { base: "./" }
 // No click or key, anywhere on the page, can shuffle the rival's climber or take its turn.
 claim never uses Sitting.rivals_shuffle except [play.take_rivals_turn]
 claim never uses Sitting.after_rivals_turn except [play.take_rivals_turn]
+
+// Only a turn that's played adds to the logbook.
+claim never uses Logbook.record except [play.finish_turn]
 
 type Popup = closed | new_game | puzzles | help
 

@@ -31,11 +31,15 @@ pub live verdict = verdict_at(@at)
 pub fn verdict_at(position: Size) -> Verdict? { try @review?.verdicts.get(position) }
 
 pub fn open(played: Sitting) {
+  claim never uses Storage
+
   (@review, @chosen) = (Review.of(played), none)
   judge_turns()
 }
 
 pub fn close() {
+  claim never uses Storage
+
   judge_turns.stop()
   @review = none
 }
@@ -52,7 +56,11 @@ action judge_turns() {
   }
 }
 
-pub fn go_to(position: Size) { @chosen = position }
+pub fn go_to(position: Size) {
+  claim never uses Storage
+
+  @chosen = position
+}
 
 pub fn previous() { go_to(max(@at - 1, 0)) }
 

@@ -84,6 +84,8 @@ pub fn wait_for_verdicts(tab: BrowserTab) {
 }
 
 // Presses a turn in the list, by its number.
-pub fn press_turn(tab: BrowserTab, number: Int) { tab.click(css(".turn-list li:nth-child({number}) button")) }
+pub fn press_turn(tab: BrowserTab, number: Int) {
+  tab.click(css(".turn-list li:nth-child({number}) button"))
+}
 
 pub fn moment(tab: BrowserTab) -> Text { tab.texts(css(".commentary h2")).join("") }

@@ -77,7 +77,9 @@ pub live choices = if @shuffled is none {
 tested claim @saved.has_failed or (@saved.found == @current and not @saved.is_unreadable)
 
 // Looking back leaves the game just as it found it, and nobody moves meanwhile.
-tested claim if look_back.reviewed is some(played) { played == @current and @layout == @game.layout }
+tested claim if look_back.reviewed is some(played) {
+  played == @current and @layout == @game.layout
+}
 
 // Nothing is left over from an earlier position.
 tested claim if @shuffled is some(tried) { attempt.of_shuffle(@game, tried.shuffle) == tried }

@@ -66,9 +66,19 @@ pub fn Review.opening(self) -> Opening? {
 
   claim if result is some(:no_turns) { turns == 0 }
 
+  proof if turns > 0 { the_last_turn_was_a_win(self) }
   loser = @played.game.mover
   var opening = Opening.no_turns
   for at in reverse 0..@verdicts.size {
+    invariant every later in at..turns { not @is_losers_slip(later) }
+    invariant match opening {
+      :last_slip(_) => false
+      :first_win(first) => at <= first < turns
+        and @is_winners_chance(first)
+        and every other in at..first { not @is_winners_chance(other) }
+      :no_turns => every later in at..turns { not @is_winners_chance(later) }
+    }
+
     found = try @verdicts[at]
     if found.from.mover == loser and found.is_slip { return :last_slip(at) }
     if found.from.mover != loser and found.win is not none { opening = :first_win(at) }
@@ -85,4 +95,14 @@ spec fn Review.is_losers_slip(self, at: Int) -> Bool {
 spec fn Review.is_winners_chance(self, at: Int) -> Bool {
   step = @played.steps[at]
   @played.game.loser() != step.from.mover and has_win_in_sight(step.from)
+}
+
+// So there's a turn to open at, even with no slip.
+proof fn the_last_turn_was_a_win(review: Review) {
+  require review.played.steps.size > 0
+  claim review.is_winners_chance(review.played.steps.size - 1)
+
+  last = review.played.steps[review.played.steps.size - 1]
+  prove last.from.after(last.turn) == review.played.game
+  prove rulebook.has_win_in(last.from, 1)
 }

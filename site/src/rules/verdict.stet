@@ -43,11 +43,8 @@ pub fn judge(from: Game, played: Turn) -> Verdict {
     from.safe_turns().first_where(turn => is_watertight(from, turn))
   }
 
-  better = if is_missed_win and win is some(length) {
-    from.safe_turns().first_where(turn => begins_win(from, turn, length))
-  } else {
-    escape
-  }
+  proof if win is some(length) { a_win_gives_nothing_away(from, played, length) }
+  better = if is_missed_win and win is some(length) { winning_turn(from, length) } else { escape }
 
   Verdict { from, played, win, is_missed_win, is_slip: escape is not none, better }
 }
@@ -60,6 +57,13 @@ fn quickest_win(game: Game) -> WinLength? {
   }
 
   none
+}
+
+fn winning_turn(game: Game, length: WinLength) -> Turn? {
+  claim (result is not none) == rulebook.wins_within(game, 2 * length - 1)
+  claim if result is some(turn) { begins_win_in(game, turn, length) }
+
+  game.safe_turns().first_where(turn => begins_win(game, turn, length))
 }
 
 // The quickest win that this turn begins, if it begins one.
@@ -90,4 +94,49 @@ fn is_watertight(game: Game, turn: Turn) -> Bool {
   claim result == gives_nothing_away(game, turn)
 
   game.after(turn) is some(next) and quickest_win(next) is none
+}
+
+// So a slip from a won position is a missed win too, and the turn that wins mends both.
+proof fn a_win_gives_nothing_away(game: Game, turn: Turn, length: WinLength) {
+  claim if begins_win_in(game, turn, length) { gives_nothing_away(game, turn) }
+
+  if game.after(turn) is some(next) {
+    nobody_both_wins_and_loses(next, 1, 2 * length - 2)
+    nobody_both_wins_and_loses(next, 3, 2 * length - 2)
+    nobody_both_wins_and_loses(next, 5, 2 * length - 2)
+  }
+}
+
+proof fn nobody_both_wins_and_loses(game: Game, to_win: Int, to_lose: Int) {
+  claim not (rulebook.wins_within(game, to_win) and rulebook.loses_within(game, to_lose))
+  decreases to_win + to_lose
+
+  if to_win > 0 and to_lose > 0 {
+    prove every turn: Turn {
+      if game.after(turn) is some(next) {
+        not (rulebook.wins_within(next, to_lose - 1) and rulebook.loses_within(next, to_win - 1))
+      }
+    } by {
+      if game.after(turn) is some(next) {
+        nobody_both_wins_and_loses(next, to_lose - 1, to_win - 1)
+      }
+    }
+  }
+}
+
+// Advice does no harm: it's safe, it isn't what was played, and it hands the other climber no win.
+pub proof fn a_better_turn_is_better(found: Verdict) {
+  claim if found.better is some(turn) {
+    rulebook.is_legal(found.from, turn)
+      and turn != found.played
+      and gives_nothing_away(found.from, turn)
+      and not rulebook.is_missed_win(found.from, turn)
+  }
+}
+
+// Nobody is blamed for the turn that won the game.
+pub proof fn a_stranding_turn_is_never_marked(found: Verdict) {
+  claim if found.from.after(found.played) is some(next) and next.loser() is not none {
+    found.win == 1 and not found.is_missed_win and not found.is_slip
+  }
 }

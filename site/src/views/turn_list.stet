@@ -18,7 +18,9 @@ pub view TurnList() {
   <section class="turn-list panel">
     <h2>"The turns"</h2>
     <ol>
-      for at, step in play.current.steps key at { <Row at={at}><Summary at={at} step={step}/></Row> }
+      for at, step in play.current.steps key at {
+        <Row at={at}><Summary at={at} step={step}/></Row>
+      }
       <Row at={look_back.last}><span class="what">"The final position"</span></Row>
     </ol>
   </section>
@@ -33,7 +35,11 @@ view Row(at: Size, children: view()) {
   }
 
   <li id="turn-{at}">
-    <button class="plain" aria-current={if at == look_back.at { "step" } else { none }} on.click={show()}>
+    <button
+      class="plain"
+      aria-current={if at == look_back.at { "step" } else { none }}
+      on.click={show()}
+    >
       children()
     </button>
   </li>
@@ -43,6 +49,10 @@ view Summary(at: Size, step: Step) {
   <span class="who {step.from.mover.name}">
     "{at + 1} {words.name(play.current, step.from.mover)}"
   </span>
-  if look_back.verdict_at(at) is some(verdict) { <Badges verdict={verdict}/> } else { <span class="badge">"…"</span> }
+  if look_back.verdict_at(at) is some(verdict) {
+    <Badges verdict={verdict}/>
+  } else {
+    <span class="badge">"…"</span>
+  }
   <span class="what">{words.outline(step.turn)}</span>
 }
