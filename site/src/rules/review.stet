@@ -103,6 +103,5 @@ proof fn the_last_turn_was_a_win(review: Review) {
   claim review.is_winners_chance(review.played.steps.size - 1)
 
   last = review.played.steps[review.played.steps.size - 1]
-  prove last.from.after(last.turn) == review.played.game
   prove rulebook.has_win_in(last.from, 1)
 }

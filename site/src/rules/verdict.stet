@@ -101,6 +101,7 @@ proof fn a_win_gives_nothing_away(game: Game, turn: Turn, length: WinLength) {
   claim if begins_win_in(game, turn, length) { gives_nothing_away(game, turn) }
 
   if game.after(turn) is some(next) {
+    // The other climber has no win in 1, in 2 or in 3.
     nobody_both_wins_and_loses(next, 1, 2 * length - 2)
     nobody_both_wins_and_loses(next, 3, 2 * length - 2)
     nobody_both_wins_and_loses(next, 5, 2 * length - 2)
