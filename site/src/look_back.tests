@@ -206,3 +206,8 @@ test "looking back at a win earns no tick, but a win after playing on does" {
   take_turn(tab, one_more_bite)
   expect tab.stored(:local, "logbook") == `{"conquered":[{"versus":"doug"}]}`
 }
+
+test "clicking at random from a look back breaks nothing" {
+  set_time_limit(120s)
+  look_back_over(each(blunders(), blameless_loss())).run_random_steps(40)
+}
