@@ -67,6 +67,16 @@ test "in any window, every try of a long list can be pressed with the platform i
   }
 }
 
+test "pressing a try doesn't move the list" {
+  set_time_limit(120s)
+  tab = open_game(cornered, 10)
+  tab.resize(each(375, 800, 1024, 1280), 720)
+  prompt = tab.bounding_box(css(".prompt"))
+  tab.click("Slide the melon toward the wall 7 notches past the wall edge")
+  expect advice(tab).starts_with("Whoa!")
+  expect tab.bounding_box(css(".prompt")).height == prompt.height
+}
+
 test "it tells an empty reach from the platform's end" {
   tab = open_game("R...... ....... ...Bksu", 0)
   expect tab.texts(css(".shuffle-left p")) == ["That's off the platform."]

@@ -22,11 +22,15 @@ p { margin: 0; font-size: 0.95rem; line-height: 1.3 }
 }
 
 /* A finished game has a button more, so its buttons go under the headline. */
-.finished { flex-wrap: wrap; gap: 0 0.3rem; justify-content: end }
+.finished { container-type: inline-size; flex-wrap: wrap; gap: 0 0.3rem; justify-content: end }
 .finished [role="status"] { display: contents }
 .finished h2 { flex: 100% }
-.finished p { flex: 1 1 9rem; order: 0 }
+.finished p { flex: 1; order: 0; font-size: 0.85rem }
 
-@media (width < 60rem) {
-  .finished p { flex-basis: 100%; margin-bottom: 0.25rem }
+@container (width < 34rem) {
+  .finished p { flex: 100% }
+}
+
+@container (width < 28rem) {
+  .finished p { min-height: 2lh }
 }
