@@ -2,7 +2,7 @@
 
 A balancing game for two hungry climbers on a hanging platform, drawn in HTML and SVG. Shift the balance until the other climber can't safely reach anything. Play one of three rivals, a friend at the same screen, or nine puzzles.
 
-Press an arrow on the board to shuffle. Then press something in reach, and eat it or slide it. A close-up counts the room that's left, and a side view swings with every tilt. After a loss, the page lists all that the loser could have tried, and acts out any of it. **Rules** lists the keys. A tab keeps its game through a reload, and the browser remembers whom you've beaten and what you've solved.
+Press an arrow on the board to shuffle. Then press something in reach, and eat it or slide it. A close-up counts the room that's left, and a side view swings with every tilt. After a loss, the page lists all that the loser could have tried, and acts out any of it. **Look back** steps through a finished game, marks the turns that threw something away, shows better ones and lets you play on from before them. **Rules** lists the keys. A tab keeps its game through a reload, and the browser remembers whom you've beaten and what you've solved.
 
 It's written in Stet, whose pages are experimental. It has been tried only in Chromium.
 
@@ -44,7 +44,7 @@ Looking back:
 
 ## What's proved
 
-The claims about turns, the patch and looking ahead are held to rules/rulebook.stet, which states those rules a second time. All the claims are about calls that return, and none says what's drawn.
+The claims about turns, the patch, looking ahead and verdicts are held to rules/rulebook.stet, which states those rules a second time. All the claims are about calls that return, and none says what's drawn.
 
 | What's proved | Where the proof stops |
 |-|-|
@@ -59,9 +59,15 @@ The claims about turns, the patch and looking ahead are held to rules/rulebook.s
 | Undoing a turn gives back exactly the game as it was before a person's last turn. | Taking back a shuffle is only tested. |
 | No click or key shuffles for the rival or takes its turn. | Acting out an unsafe try only moves the drawing, and isn't covered. Nor is dropping the rival's half-taken turn from view, or what it's shown holding. |
 | Every turn that a rival takes, and every hint that's worked out, is safe and sees as far as rule 8 says. Within that many turns, it wins as soon as any turn could, and loses no sooner than it has to. One is found whenever there's a safe turn. | It's only tested which turn is picked when no win or loss is in sight, that the rival does answer, and that the page shows that hint. |
+| A hint names a win exactly when the mover has one in sight. Its N is the least, and the hinted turn begins it. | Putting it into words is only tested. |
+| Every verdict and mark is true by rules 13 and 14, none that's due is missing, and each is kept with its own turn. Each round of judging settles one more turn, until all are done. The turn that strands the loser is never marked. | It's only tested that the page runs those rounds, and shows each verdict against its turn. |
+| Just the marked turns have a better one. It's safe, isn't the turn that was played, does what rule 15 promises and leaves the other climber no win in sight. | That it's always the same rests on its being worked out from the position and the turn alone. Its words and arrows are only tested. |
+| The place to open is the one that rule 16 gives, and there is one once every turn is judged, unless the game had no turns. | That the page goes there, and keeps to a chosen position, is only tested. |
+| Playing on is allowed exactly before a person's turns, and gives exactly the game as it was then, with its earlier turns and the same rival or puzzle. | |
+| Opening a look back, judging its turns, choosing a position and closing it never touch the browser's storage. Only finishing a turn adds to the logbook. | That no other button or key changes the game meanwhile, and that the rival keeps still, is only tested. |
 | Nothing but a win under rule 10 is added to the logbook, and adding one loses no other. | That the page records each win and saves it is only tested. If two tabs save within a few milliseconds, one win may be lost. |
 
-It's also only tested that the Undo and Play again buttons call those proved functions.
+It's also only tested that the Undo, Play again and Play on from here buttons call those proved functions.
 
 ## What's checked as it runs
 
@@ -73,8 +79,8 @@ Besides the limits above:
 
 - That the search picks its best turn. It's compared with a search that prunes nothing, up to three turns deep in whole games, and up to five once eight straps are out. On the page, each rival answers a position in which each would choose differently.
 - That each puzzle takes just the turns that it says and has one way to begin, and that the hints solve it, by trying every line.
-- That the game on the page is the one that's saved, and that no shuffle, held thing or hint is left over from an earlier position. Every page test checks those after each event.
-- All that the page shows: the board, the close-up, the tilt, phones down to 320 pixels wide and whether a try is acted out in sight, and also the keys and saving. On drawn games, the board's buttons are compared with the safe turns, and the list after a loss with a plain model of the rules. The side view exaggerates the tilt, and uses floating point. No rule reads it.
+- That the game on the page is the one that's saved, that it stays the same while looking back, and that no shuffle, held thing or hint is left over from an earlier position. Every page test checks those after each event.
+- All that the page shows: the board, the close-up, the tilt, the rivals' looks, phones down to 320 pixels wide, what's in sight together at 375 by 667 and whether a try is acted out in sight, and also the keys and saving. On drawn games, the board's buttons are compared with the safe turns, and the list after a loss with a plain model of the rules. The side view exaggerates the tilt, and uses floating point. No rule reads it.
 
 No test checks how the sounds sound, or a browser that refuses to save or can't load the search's worker.
 
@@ -82,9 +88,10 @@ No test checks how the sounds sound, or a browser that refuses to save or can't 
 
 | In site/src | What it has |
 |-|-|
-| rules/ | The game, the search, the puzzles and what counts as a win, with no vars or views |
+| rules/ | The game, the search, verdicts, the puzzles and what counts as a win, with no vars or views |
 | play.stet | The game on the page, the turn that's being chosen and the rival's reply |
+| look_back.stet | The finished game that's being looked back over, and the position that's chosen |
 | views/, art/ | The panels and dialogs, and the drawings that they share |
 | keys, logbook, sounds, sway, words | The keyboard, past wins, noises, the side view's spring, and English |
 
-It uses Stet's look, icons, dialogs and shortcuts. It leaves out extra/data_table, since the list after a loss is four short groups of buttons with nothing to sort or filter. It leaves out extra/undo, since a game already keeps its turns, which have to outlast a reload.
+It uses Stet's look, icons, dialogs and shortcuts. It leaves out extra/data_table, since the list after a loss is four short groups of buttons and the list of turns is one, in a fixed order, with nothing to sort or filter. It leaves out widgets/list_keys, since the keys that step through turns work anywhere on the page, as shortcuts. It leaves out extra/undo, since a game already keeps its turns, which have to outlast a reload.
