@@ -1,6 +1,6 @@
 # Breakfast on the Cliff
 
-A balancing game for two hungry climbers on a hanging platform, drawn in HTML and SVG. Shift the balance until the other climber can't safely reach anything. Play one of three rivals, a friend at the same screen, or nine puzzles.
+A balancing game for two hungry climbers on a hanging platform, drawn in HTML and SVG. Shift the balance until the other climber can't safely reach anything. Play one of three rivals or a friend at the same screen, in a full game or a quick one, or try nine puzzles.
 
 Press an arrow on the board to shuffle. Then press something in reach, and eat it or slide it. A close-up counts the room that's left, and a side view swings with every tilt. After a loss, the page lists all that the loser could have tried, and acts out any of it. **Look back** steps through a finished game, marks the turns that threw something away, shows better ones and lets you play on from before them. **Rules** lists the keys. A tab keeps its game through a reload, and the browser remembers whom you've beaten and what you've solved.
 
@@ -41,6 +41,12 @@ Looking back:
 15. A marked turn comes with a better one, which is always the same. That begins the win in N if there was one, and otherwise leaves the other climber no win in sight.
 16. Look back opens at the loser's last slip. If there's none, it says so, and opens where the winner first had a win in sight. Until it knows where that is, it shows the final position, and it never leaves a position that a person has chosen.
 17. Play on from here is offered before each turn that a person took. It drops that turn and all later ones, and the same game goes on. Undo still reaches the earlier turns.
+
+A quick breakfast:
+
+18. A *quick game* begins with twelve straps out, so its patch starts 15 notches to the left and right and 9 toward the wall and the drop, and the left strap goes next. Every other rule is the same, so rule 7's dozen turns are safe on that smaller patch, and a win earns the same tick. Its turns are numbered from 1, and Undo and Look back stop at its own opening.
+19. No quick game is dealt that its very first turn could win.
+20. Play again deals a quick game after a quick one, and a full game after a full one. New game opens with **Quick breakfast** on just when the game on the page is quick. A puzzle is never quick, and a tab's first game and Play Ingrid, after the last puzzle, are full games.
 
 ## What's proved
 
