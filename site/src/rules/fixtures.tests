@@ -19,7 +19,7 @@ pub fn red_to_move(rows: Str, straps_out: Size, red_ate: Str = "") -> Game {
 
 // Every position of one game, in which both climbers play at random.
 pub fn random_game(seed: u32) -> List<Game> {
-  var rng = random.new(seed), game = deal(seed, :red), positions = List<Game>()
+  var rng = random.new(seed), game = deal(seed, :red, :full), positions = List<Game>()
   loop {
     positions.push(game)
     turn = rng.choice(game.safe_turns()) else return positions

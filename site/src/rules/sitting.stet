@@ -36,9 +36,9 @@ fn position_after(turns: Size, steps: [Step], latest: Game) -> Game {
 // A puzzle has a position of its own, and takes no notice of `first` or `seed`.
 pub fn Sitting.new(mode: Mode, first: Climber, seed: u32) -> Sitting {
   claim result.mode == mode and result.steps.is_empty()
-  claim if mode is not :puzzle(_) { result.game == deal(seed, first) }
+  claim if mode is not :puzzle(_) { result.game == deal(seed, first, :full) }
 
-  Sitting { mode, game: if mode is :puzzle(puzzle) { puzzle.game() } else { deal(seed, first) } }
+  Sitting { mode, game: if mode is :puzzle(puzzle) { puzzle.game() } else { deal(seed, first, :full) } }
 }
 
 // Who the page plays as. It's always Blue.
@@ -193,7 +193,7 @@ pub proof fn undo_restores(before: Sitting, turn: Turn, reply: Turn) {
 // The same puzzle over again, or a new deal between the same climbers.
 pub fn Sitting.again(self, seed: u32) -> Sitting {
   claim result.mode == @mode and result.steps.is_empty()
-  claim if @mode is not :puzzle(_) { result.game == deal(seed, result.game.mover) }
+  claim if @mode is not :puzzle(_) { result.game == deal(seed, result.game.mover, :full) }
 
   // Whoever began this game begins the next, whoever has lost.
   claim result.game.mover == if @steps.is_empty() { @game.mover } else { @steps[0].from.mover }
