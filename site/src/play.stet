@@ -12,7 +12,7 @@ import ./rules/turn { Turn, things_in_reach }
 import ./sounds { Sound }
 
 // Each tab has a game of its own, which outlasts a reload.
-var first_sitting = Sitting(:versus(:doug), :red, random_seed())
+var first_sitting = Sitting(:versus(:doug), :red, :full, random_seed())
 live saved = storage.slot("breakfast", @first_sitting, area: :session)
 
 // A slot doesn't save its default, so a reload would deal another. Only a value that differs from
@@ -119,7 +119,7 @@ pub fn undo() {
   if @current.undone() is some(earlier) { show(earlier) }
 }
 
-pub fn start(mode: Mode, first: Climber = :red) { show(Sitting(mode, first, random_seed())) }
+pub fn start(mode: Mode, first: Climber = :red) { show(Sitting(mode, first, :full, random_seed())) }
 
 pub fn play_again() { show(@current.again(random_seed())) }
 

@@ -2,7 +2,7 @@
 import json { Json }
 import ./attempt { Attempt }
 import ./cargo { Climber }
-import ./deal { deal }
+import ./deal { Pace, deal }
 import ./game { Game }
 import ./grid { Direction }
 import ./puzzles { Puzzle }
@@ -33,12 +33,29 @@ fn position_after(turns: Size, steps: [Step], latest: Game) -> Game {
   if turns < steps.size { steps[turns].from } else { latest }
 }
 
-// A puzzle has a position of its own, and takes no notice of `first` or `seed`.
-pub fn Sitting.new(mode: Mode, first: Climber, seed: u32) -> Sitting {
+// A puzzle has a position of its own, and takes no notice of `first`, `pace` or `seed`.
+pub fn Sitting.new(mode: Mode, first: Climber, pace: Pace, seed: u32) -> Sitting {
   claim result.mode == mode and result.steps.is_empty()
-  claim if mode is not :puzzle(_) { result.game == deal(seed, first, :full) }
+  claim if mode is not :puzzle(_) { result.game == deal(seed, first, pace) }
+  claim result.pace() == if mode is :puzzle(_) { Pace.full } else { pace }
 
-  Sitting { mode, game: if mode is :puzzle(puzzle) { puzzle.game() } else { deal(seed, first, :full) } }
+  game = if mode is :puzzle(puzzle) { puzzle.game() } else { deal(seed, first, pace) }
+  Sitting { mode, game }
+}
+
+// The opening shows whether a game is quick, so nothing more has to be saved. A puzzle may begin
+// with as many straps out, but is never a quick game.
+pub fn Sitting.pace(self) -> Pace {
+  is_quick = @mode is not :puzzle(_) and @opening().straps_out == Pace.quick.straps_out
+  if is_quick { :quick } else { :full }
+}
+
+// A game keeps its pace through any turn, Undo or Play on from here. So a full game doesn't turn
+// quick when its twelfth strap goes out.
+pub proof fn the_pace_never_changes(played: Sitting, turn: Turn, at: Size) {
+  claim if played.after(turn) is some(next) { next.pace() == played.pace() }
+  claim if played.undone() is some(earlier) { earlier.pace() == played.pace() }
+  claim if played.resumed(at) is some(earlier) { earlier.pace() == played.pace() }
 }
 
 // Who the page plays as. It's always Blue.
@@ -190,15 +207,16 @@ pub proof fn undo_restores(before: Sitting, turn: Turn, reply: Turn) {
   }
 }
 
-// The same puzzle over again, or a new deal between the same climbers.
+// The same puzzle over again, or a new deal between the same climbers at the same pace.
 pub fn Sitting.again(self, seed: u32) -> Sitting {
   claim result.mode == @mode and result.steps.is_empty()
-  claim if @mode is not :puzzle(_) { result.game == deal(seed, result.game.mover, :full) }
+  claim if @mode is not :puzzle(_) { result.game == deal(seed, result.game.mover, @pace()) }
+  claim result.pace() == @pace()
 
   // Whoever began this game begins the next, whoever has lost.
   claim result.game.mover == if @steps.is_empty() { @game.mover } else { @steps[0].from.mover }
 
-  Sitting(@mode, @opening().mover, seed)
+  Sitting(@mode, @opening().mover, @pace(), seed)
 }
 
 pub fn Sitting.opening(self) -> Game { position_after(0, @steps, @game) }

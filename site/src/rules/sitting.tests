@@ -56,3 +56,25 @@ test "a game can be resumed only before a person's turn" {
   expect [0, 1, 2, 3, 4, 5, 6].filter(at => blameless_loss().resumed(at) is not none) == [0, 2, 4]
   expect after_each(:friends, late_win).resumed(1) == after_each(:friends, late_win[..1])
 }
+
+test "a game keeps its pace at every turn, through a save and into the next deal" {
+  (pace, straps_out) = each((Pace.full, 0), (Pace.quick, 12))
+  var current = Sitting(each(Mode.friends, :versus(:doug)), each(Climber.red, :blue), pace, 0)
+  loop {
+    expect current.pace() == pace
+    expect json.decode<Sitting>(json.encode(current)).pace() == pace
+    expect current.again(1).game.straps_out == straps_out
+    turn = current.game.safe_turns().last() else break
+    current = current.after(turn) else panic("it's safe")
+  }
+
+  expect current.game.straps_out > 12
+}
+
+test "no puzzle is quick, even one that begins with twelve straps out" {
+  expect Puzzle.frying_pan.game().straps_out == 12
+  for puzzle in Puzzle.all {
+    started = Sitting(:puzzle(puzzle), :red, each(Pace.full, :quick), 0)
+    expect started.game == puzzle.game() and started.pace() == :full
+  }
+}
