@@ -1,13 +1,12 @@
 import json
 import test_tabs { BrowserTab, css, wait }
 import ./page_fixtures {
-  click_each, headline, look_back_over, moment, open_saved, press_each, press_turn,
+  click_each, headline, look_back_over, moment, open_saved, press_each, press_turn, take_turn,
   wait_for_verdicts,
 }
 import ./rules/fixtures { as_saved, blameless_loss, blunders, played_out }
 import ./rules/puzzles { Puzzle }
 import ./rules/turn { Turn }
-import ./words
 
 with test_tabs
 
@@ -161,12 +160,6 @@ test "playing on drops the later turns, and the same game goes on" {
   wait_for_verdicts(tab)
   expect tab.count(css(".who")) == 8 and moment(tab) == "Turn 7 of 8: Red"
   expect tab.screen() == look_back_over(blunders()).screen()
-}
-
-fn take_turn(tab: BrowserTab, turn: Turn) {
-  tab.click("Shuffle {turn.shuffle.words}")
-  tab.click("Reach for the {turn.action.thing().name}")
-  tab.click(words.command(turn.action))
 }
 
 test "playing on is offered just before a person's turns, and the same rival answers" {

@@ -2,6 +2,8 @@ import json
 import test_tabs { BrowserTab, becomes_true, css, open_blank_tab, open_tab }
 import ./rules/fixtures { as_saved, red_to_move }
 import ./rules/sitting { Mode, Sitting }
+import ./rules/turn { Turn }
+import ./words
 
 // Blue weighs 18, and sits in the middle. The point is 12 notches right, and 6 toward the drop.
 pub const leaning = """
@@ -53,6 +55,12 @@ pub fn drawn_at(tab: BrowserTab, piece: Str) -> (Int, Int) {
 
 pub fn click_each(tab: BrowserTab, labels: [Str]) {
   for label in labels { tab.click(label) }
+}
+
+pub fn take_turn(tab: BrowserTab, turn: Turn) {
+  tab.click("Shuffle {turn.shuffle.words}")
+  tab.click("Reach for the {turn.action.thing().name}")
+  tab.click(words.command(turn.action))
 }
 
 // This turn is safe from `leaning`, and leaves Blue a reply.

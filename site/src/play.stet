@@ -5,6 +5,7 @@ import ./logbook
 import ./look_back
 import ./rules/attempt { Attempt }
 import ./rules/cargo { Climber, Thing }
+import ./rules/deal { Pace }
 import ./rules/game { Game }
 import ./rules/rivals { Hint, Plan }
 import ./rules/sitting { HalfTurn, Mode, Sitting }
@@ -119,7 +120,9 @@ pub fn undo() {
   if @current.undone() is some(earlier) { show(earlier) }
 }
 
-pub fn start(mode: Mode, first: Climber = :red) { show(Sitting(mode, first, :full, random_seed())) }
+pub fn start(mode: Mode, first: Climber = :red, pace: Pace = :full) {
+  show(Sitting(mode, first, pace, random_seed()))
+}
 
 pub fn play_again() { show(@current.again(random_seed())) }
 

@@ -34,6 +34,10 @@ pub view Help(on.close) {
       " An unsafe move is taken back, and you lose only when you have no safe turn at all."
     </p>
     <p>
+      <strong>"Quick breakfast,"</strong>
+      " under New game, starts with twelve straps already out, for a shorter game that's tense from the start."
+    </p>
+    <p>
       <strong>"Look back when it's over."</strong>
       " “A win in 2” means stranding the other climber within two of your own turns, whatever they do. A missed win doesn't begin the quickest one. A slip hands them a win in 3 or fewer, when it needn't have."
     </p>

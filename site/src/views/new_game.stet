@@ -15,9 +15,14 @@ table portrait_mood(rival: Rival) -> Mood {
 
 pub view NewGame(on.close) {
   var does_blue_start = play.current.opening().mover == :blue
+  var is_quick = play.current.pace() == :quick
 
   fn start(mode: Mode) {
-    play.start(mode, if @does_blue_start { :blue } else { :red })
+    play.start(
+      mode,
+      if @does_blue_start { :blue } else { :red },
+      if @is_quick { :quick } else { :full },
+    )
     on.close()
   }
 
@@ -40,9 +45,14 @@ pub view NewGame(on.close) {
       </Opponent>
     </div>
     <footer>
-      <label>
-        <input type="checkbox" role="switch" checked={edit @does_blue_start}/>"Blue goes first"
-      </label>
+      <div class="switches">
+        <label>
+          <input type="checkbox" role="switch" checked={edit @does_blue_start}/>"Blue goes first"
+        </label>
+        <label>
+          <input type="checkbox" role="switch" checked={edit @is_quick}/>"Quick breakfast"
+        </label>
+      </div>
       <button on.click={on.close()}>"Cancel"</button>
     </footer>
   </dialog.Dialog>
