@@ -42,26 +42,15 @@ pub fn remark() -> Remark? {
   Remark { speaker: step.from.mover, text }
 }
 
-// The bubble's tail points at (x, y), and the rest keeps inside a picture that's `room` wide.
-pub view Bubble(text: Str, x: F64, y: F64, room: F64) {
+// The bubble's tail points at (x, y). chatter.css keeps it inside the picture and out of its corner.
+pub view Bubble(text: Str, x: F64, y: F64) {
   live half = 14.0 + 4.0 * F64(text.size)
-  live middle = x.clamp(@half + 4.0, room - @half - 4.0)
 
-  // If it's enlarged about this point, it still keeps inside the picture.
-  live fixed_x = room * (@middle - @half) / (room - 2.0 * @half)
-
-  <g class="bubble" fill="#fff">
-    <path d="M{x} {y}l-8-12h16z"/>
-    <g class="balloon" style.transform-origin="{@fixed_x}px {y - 10.0}px">
-      <rect x={@middle - @half} y={y - 42.0} width={@half * 2.0} height="32" rx="12"/>
-      <text
-        x={@middle}
-        y={y - 21.0}
-        fill="#2b2140"
-        font-size="16"
-        font-style="italic"
-        text-anchor="middle"
-      >
+  <g class="bubble" fill="#fff" style.--x={x} style.--y={y} style.--half={@half}>
+    <path class="tail" d="M0 0l-16-24h32z"/>
+    <g class="balloon">
+      <rect x={-@half} y="-32" width={@half * 2.0} height="32" rx="12"/>
+      <text y="-11" fill="#2b2140" font-size="16" font-style="italic" text-anchor="middle">
         {text}
       </text>
     </g>

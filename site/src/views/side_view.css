@@ -1,6 +1,10 @@
 .side-view { position: relative; container-type: inline-size; margin: 0 }
 svg { display: block; width: 100%; border-radius: var(--panel-radius) }
 
+/* chatter.css places the speech bubble by these, and leaves the corner to the end-on picture. */
+svg { --room: 600; --zoom: 1; --inset-zoom: 1; --corner: calc(104 * var(--inset-zoom)) }
+.inset { scale: var(--inset-zoom) }
+
 figcaption {
   position: absolute;
   inset: auto auto 0.6rem 0.6rem;
@@ -23,9 +27,8 @@ figcaption {
 /* In a small picture, whatever has to be read is drawn larger. */
 @container (width < 300px) {
   figcaption { inset: auto 0 0; padding: 0.15rem 0.4rem; border-radius: 0 0 var(--panel-radius) var(--panel-radius); font-size: 0.65rem; line-height: 1.1; text-align: center; text-wrap: balance }
-  .inset { scale: 1.6 }
+  svg { --zoom: 2; --inset-zoom: 1.6 }
   .inset text { font-size: 17px }
-  svg :global(.balloon) { scale: 2 }
 }
 
 @keyframes breeze {

@@ -173,7 +173,7 @@ view Speech() {
   speaker = @motion.figures.first_where(it => it.load == :climber(remark.speaker)) else return
   foot = project(speaker.spot.x, speaker.spot.y)
 
-  <chatter.Bubble text={remark.text} x={foot.x} y={foot.y - 94.0} room={600.0}/>
+  <chatter.Bubble text={remark.text} x={foot.x} y={foot.y - 94.0}/>
 }
 
 // A tilt toward the wall or the drop is hard to judge from the front, so this shows it end on.

@@ -1,5 +1,6 @@
 import test_tabs { BrowserTab, css, wait }
-import ../page_fixtures { leaning, open_game, slide_the_kettle }
+import ../page_fixtures { leaning, look_back_over, open_game, press_turn, slide_the_kettle }
+import ../rules/fixtures { blunders }
 
 with test_tabs
 
@@ -40,6 +41,53 @@ test "a climber remarks on a turn until the next one begins" {
   expect tab.texts(css(".bubble")) == ["Back! Back! BACK!"]
   tab.click("Shuffle left")
   expect tab.count(css(".bubble")) == 0
+}
+
+// The bubble is whole, in one piece, and clear of the end-on picture and its label.
+fn expect_clear_bubble(tab: BrowserTab) {
+  (picture, inset) = (tab.bounding_box(css(".side-view")), tab.bounding_box(css(".inset")))
+  (balloon, tail) = (tab.bounding_box(css(".balloon")), tab.bounding_box(css(".bubble path")))
+  expect not balloon.overlaps(inset) and not tail.overlaps(inset)
+  expect balloon.overlaps(tail)
+  expect balloon.x >= picture.x and balloon.x + balloon.width <= picture.x + picture.width
+  expect balloon.y >= picture.y
+}
+
+test "while looking back, no bubble covers the end-on picture" {
+  set_time_limit(120s)
+  (width, height) = each((1280, 800), (375, 667))
+  tab = look_back_over(blunders())
+  tab.resize(width, height)
+  tab.set_reduced_motion(true)
+  press_turn(tab, 7)
+  expect tab.texts(css(".bubble")) == ["Just tidying up."]
+  for number in [7, 2, 4, 6, 8, 9] {
+    press_turn(tab, number)
+    wait(1s)
+    expect_clear_bubble(tab)
+  }
+}
+
+// Red is stranded in each. In the first, a steep tilt lifts Red right up to the corner.
+const far_seats: List<Str> = [
+  "R...... ....... ....sk. ....Bu. .......",
+  "R...... .....u. ...B... ....sk. .......",
+  "....... R....u. ...B... ....sk. .......",
+  "....... .....u. R..B... ....sk. .......",
+  "....... .....u. ...B... R...sk. .......",
+  "....... .....u. ...B... ....sk. R......",
+  ".R..... .....u. ...B... ....sk. .......",
+  "......R .u..... ...B... .ks.... .......",
+]
+
+test "the longest remark keeps clear from any seat, in a small picture or a large one" {
+  set_time_limit(120s)
+  tab = open_game(far_seats[each(0..far_seats.size)], 0)
+  expect tab.texts(css(".bubble")) == ["I wasn't hungry anyway."]
+  for width in [320, 375, 740, 1280] {
+    tab.resize(width, 800)
+    expect_clear_bubble(tab)
+  }
 }
 
 test "a climber glides to their new square" {
