@@ -24,7 +24,7 @@ The rest:
 1. The platform has 7 by 5 squares. A climber weighs 6 before breakfast, and each thing from 1 to 5.
 2. A turn is a shuffle and then an action, with no passing. A shuffle or a slide goes one square along a row or a column, to a free square. Reach is the eight squares around a climber.
 3. The balance point is measured in *notches*, 40 to a square, so it's always a whole number. A point on the patch's boundary is safe.
-4. The patch starts 24 notches to the left and right, and 18 toward the wall and the drop. After each turn one edge comes in by 3, in that order, and stops at the middle.
+4. In a full game, the patch starts 24 notches to the left and right, and 18 toward the wall and the drop. After each turn one edge comes in by 3, in that order, and stops at the middle.
 5. A climber loses only when they have no safe turn. An unsafe try is acted out and taken back. A puzzle whose turns have run out isn't solved, but its game goes on.
 6. Only food can be eaten, and not the kettle, the skillet or the saucepan.
 7. A new game starts dead level with nothing eaten, and either climber would have at least 12 safe turns. Play again gives the first turn to whoever began.
@@ -60,8 +60,9 @@ The claims about turns, the patch, looking ahead and verdicts are held to rules/
 | A turn is accepted exactly when it can be made and both of its halves are safe, counting the boundary as safe. It moves one climber and one thing, lets out one strap and passes the turn. | That the board has a button for each is only tested. |
 | A climber is declared the loser exactly when it's their turn and no shuffle and action is safe. | |
 | The list after a loss has just the unsafe shuffles and every action that could follow a safe one, or else the true reason why there's nothing to try. Each try has the edge that it's furthest past, and the exact notches. | Putting it into words is only tested. |
-| A deal and Play again keep rule 7. | That dealing comes to an end is only tested. |
-| A game's recorded turns are legal and lead to its position, and a puzzle's begin from that puzzle. | A game that was saved by hand may begin from any safe position, unless it's a puzzle. |
+| A deal and Play again keep rule 7. A quick deal has twelve straps out and a full one has none. After any first turn of a quick deal, the other climber has a safe turn. | That dealing comes to an end is only tested. |
+| A game that's dealt quick or full stays so through every turn, Undo, Play on from here and Play again. No puzzle is quick. | That the switch shows and chooses it, and that a reload keeps it, is only tested. |
+| A game's recorded turns are legal and lead to its position, and a puzzle's begin from that puzzle. | A game that was saved by hand may begin from any safe position, unless it's a puzzle. It counts as quick if it begins with twelve straps out, even if one turn wins it. |
 | Undoing a turn gives back exactly the game as it was before a person's last turn. | Taking back a shuffle is only tested. |
 | No click or key shuffles for the rival or takes its turn. | Acting out an unsafe try only moves the drawing, and isn't covered. Nor is dropping the rival's half-taken turn from view, or what it's shown holding. |
 | Every turn that a rival takes, and every hint that's worked out, is safe and sees as far as rule 8 says. Within that many turns, it wins as soon as any turn could, and loses no sooner than it has to. One is found whenever there's a safe turn. | It's only tested which turn is picked when no win or loss is in sight, that the rival does answer, and that the page shows that hint. |
@@ -86,7 +87,7 @@ Besides the limits above:
 - That the search picks its best turn. It's compared with a search that prunes nothing, up to three turns deep in whole games, and up to five once eight straps are out. On the page, each rival answers a position in which each would choose differently.
 - That each puzzle takes just the turns that it says and has one way to begin, and that the hints solve it, by trying every line.
 - That the game on the page is the one that's saved, that it stays the same while looking back, and that no shuffle, held thing or hint is left over from an earlier position. Every page test checks those after each event.
-- All that the page shows: the board, the close-up, the tilt, the rivals' looks, phones down to 320 pixels wide, what's in sight together at 375 by 667 and whether a try is acted out in sight, and also the keys and saving. On drawn games, the board's buttons are compared with the safe turns, and the list after a loss with a plain model of the rules. The side view exaggerates the tilt, and uses floating point. No rule reads it.
+- All that the page shows: the board, the close-up, the tilt, the rivals' looks, that a speech bubble keeps clear of the end-on picture, phones down to 320 pixels wide, what's in sight together at 375 by 667 and whether a try is acted out in sight, and also the keys and saving. On drawn games, the board's buttons are compared with the safe turns, and the list after a loss with a plain model of the rules. The side view exaggerates the tilt, and uses floating point. No rule reads it.
 
 No test checks how the sounds sound, or a browser that refuses to save or can't load the search's worker.
 
