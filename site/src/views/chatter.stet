@@ -42,7 +42,7 @@ pub fn remark() -> Remark? {
   Remark { speaker: step.from.mover, text }
 }
 
-// The bubble's tail points at (x, y). chatter.css keeps it inside the picture and out of its corner.
+// The tail points at (x, y). chatter.css keeps the bubble inside the picture and out of its corner.
 pub view Bubble(text: Str, x: F64, y: F64) {
   live half = 14.0 + 4.0 * F64(text.size)
 
