@@ -50,31 +50,34 @@ A quick breakfast:
 
 ## What's proved
 
-The claims about turns, the patch, looking ahead and verdicts are held to rules/rulebook.stet, which states those rules a second time. All the claims are about calls that return, and none says what's drawn.
+The proofs are about the answers that the rules work out. Turns, the patch, looking ahead and verdicts are proved against site/src/rules/rulebook.stet, which states those rules a second time.
+
+Two limits hold for every row below:
+
+- **The page around the rules is only tested.** That means that each button, switch and key asks for the right thing, that the answer is drawn and worded correctly, and that it's saved.
+- **It's only tested that the work comes to an end,** as when dealing a game or waiting for a rival's reply.
 
 | What's proved | Where the proof stops |
 |-|-|
 | The balance point is where the turning forces of both climbers and all ten things cancel exactly. A shuffle moves it by the climber's weight, and a slide by the thing's. | Which thing has which weight is only tested. |
 | The patch has the sizes in rule 4, and the straps go in that order. It never widens, and no game has more than 30 turns. | |
 | In every position, the point is in the patch, no square is shared and no cookware has been eaten. | |
-| A turn is accepted exactly when it can be made and both of its halves are safe, counting the boundary as safe. It moves one climber and one thing, lets out one strap and passes the turn. | That the board has a button for each is only tested. |
-| A climber is declared the loser exactly when it's their turn and no shuffle and action is safe. | |
-| The list after a loss has just the unsafe shuffles and every action that could follow a safe one, or else the true reason why there's nothing to try. Each try has the edge that it's furthest past, and the exact notches. | Putting it into words is only tested. |
-| A deal and Play again keep rule 7. A quick deal has twelve straps out and a full one has none. After any first turn of a quick deal, the other climber has a safe turn. | That dealing comes to an end is only tested. |
-| A game that's dealt quick or full stays so through every turn, Undo, Play on from here and Play again. No puzzle is quick. | That the switch shows and chooses it, and that a reload keeps it, is only tested. |
-| A game's recorded turns are legal and lead to its position, and a puzzle's begin from that puzzle. | A game that was saved by hand may begin from any safe position, unless it's a puzzle. It counts as quick if it begins with twelve straps out, even if one turn wins it. |
+| A turn is accepted exactly when it can be made and both of its halves are safe, counting the boundary as safe. It moves one climber and one thing, lets out one strap and passes the turn. | |
+| A climber loses exactly when it's their turn and no shuffle and action is safe. | |
+| For each way to shuffle, the list after a loss has the shuffle if it's unsafe, every action that could follow if it's safe, or the true reason why there's nothing to try. Each try has the edge that it's furthest past, and the exact notches. | |
+| A deal and Play again keep rule 7. A quick deal has twelve straps out and a full one has none. After any first turn of a quick deal, the other climber has a safe turn. | The first climber may still have a win in 2 or more. |
+| A game that's dealt quick or full stays so through every turn, Undo, Play on from here and Play again. No puzzle is quick. | |
+| A game's recorded turns are legal and lead to its position, and a puzzle's begin from that puzzle. | A save that's edited by hand may begin from any safe position, unless it's a puzzle. It counts as quick if it begins with twelve straps out, even if one turn wins it. |
 | Undoing a turn gives back exactly the game as it was before a person's last turn. | Taking back a shuffle is only tested. |
-| No click or key shuffles for the rival or takes its turn. | Acting out an unsafe try only moves the drawing, and isn't covered. Nor is dropping the rival's half-taken turn from view, or what it's shown holding. |
-| Every turn that a rival takes, and every hint that's worked out, is safe and sees as far as rule 8 says. Within that many turns, it wins as soon as any turn could, and loses no sooner than it has to. One is found whenever there's a safe turn. | It's only tested which turn is picked when no win or loss is in sight, that the rival does answer, and that the page shows that hint. |
-| A hint names a win exactly when the mover has one in sight. Its N is the least, and the hinted turn begins it. | Putting it into words is only tested. |
-| Every verdict and mark is true by rules 13 and 14, none that's due is missing, and each is kept with its own turn. Each round of judging settles one more turn, until all are done. The turn that strands the loser is never marked. | It's only tested that the page runs those rounds, and shows each verdict against its turn. |
-| Just the marked turns have a better one. It's safe, isn't the turn that was played, does what rule 15 promises and leaves the other climber no win in sight. | That it's always the same rests on its being worked out from the position and the turn alone. Its words and arrows are only tested. |
-| The place to open is the one that rule 16 gives, and there is one once every turn is judged, unless the game had no turns. | That the page goes there, and keeps to a chosen position, is only tested. |
+| No click or key shuffles for the rival or takes its turn. | It's only tested that none changes how the rival is drawn in the middle of its turn. |
+| A rival or a hint finds a safe turn whenever there is one, and sees at least as far as rule 8 says. Within that many turns, it wins as soon as any turn could, and loses no sooner than it has to. | Which turn it picks when no win or loss is in sight is only tested. |
+| A hint names a win exactly when the mover has one in sight. It's the quickest win, and the hinted turn begins it. | |
+| Every verdict and mark is true by rules 13 and 14, none that's due is missing, and each is kept with its own turn. The turn that strands the loser is never marked. | It's only tested that the page goes on until every turn is judged. |
+| Every marked turn has a better one, and no other turn does. It's safe, isn't the turn that was played, does what rule 15 promises and leaves the other climber no win in sight. | No claim says that it's always the same, but nothing random goes into choosing it. |
+| The turn at which to open a look back is the one that rule 16 gives. Once every turn is judged there is one, unless the game had no turns. | That the page goes there, and keeps to a chosen position, is only tested. |
 | Playing on is allowed exactly before a person's turns, and gives exactly the game as it was then, with its earlier turns and the same rival or puzzle. | |
-| Opening a look back, judging its turns, choosing a position and closing it never touch the browser's storage. Only finishing a turn adds to the logbook. | That no other button or key changes the game meanwhile, and that the rival keeps still, is only tested. |
-| Nothing but a win under rule 10 is added to the logbook, and adding one loses no other. | That the page records each win and saves it is only tested. If two tabs save within a few milliseconds, one win may be lost. |
-
-It's also only tested that the Undo, Play again and Play on from here buttons call those proved functions.
+| Judging a game's turns never touches the browser's storage. | The rest of rule 12 is only tested: that nobody moves, and that the look back's buttons and keys leave the game and its save alone. |
+| Recording a game in the logbook adds its tick exactly when it's a win under rule 10, and changes no other tick. Only finishing a turn records one. | It's only tested that the page records each win, and that the saved logbook keeps its earlier ticks. If two tabs save within a few milliseconds, one win may be lost. |
 
 ## What's checked as it runs
 
