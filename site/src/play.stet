@@ -86,6 +86,13 @@ tested claim if look_back.reviewed is some(played) {
 tested claim if @shuffled is some(tried) { attempt.of_shuffle(@game, tried.shuffle) == tried }
 tested claim if @held is some(thing) { @reachable.has(thing) }
 tested claim if @hint is some(advised) { @can_choose and @game.after(advised.turn) is not none }
+tested claim if @refused is some(tried) { could_try(@game, tried) }
+tested claim if @previewed is some(tried) { could_try(@game, tried) }
+
+fn could_try(position: Game, tried: Attempt) -> Bool {
+  action = tried.action else return attempt.of_shuffle(position, tried.shuffle) == tried
+  attempt.of_turn(position, Turn { shuffle: tried.shuffle, action }) == tried
+}
 
 pub fn choose(tried: Attempt) {
   if not tried.is_safe() { return lurch(tried) }
