@@ -9,6 +9,7 @@ It's written in Stet, whose pages are experimental. It has been tried only in Ch
     stet run --watch    # serves it at http://127.0.0.1:8080
     stet prove          # proves its claims
     stet test           # runs its tests, some of them in Chromium
+    stet test --scripts # also runs those in test/, which drive the built site
     stet release        # writes the site to site/dist
 
 ## The rules
@@ -47,6 +48,10 @@ A quick breakfast:
 18. A *quick game* begins with twelve straps out, so its patch starts 15 notches to the left and right and 9 toward the wall and the drop, and the left strap goes next. Every other rule is the same, so rule 7's dozen turns are safe on that smaller patch, and a win earns the same tick. Its turns are numbered from 1, and Undo and Look back stop at its own opening.
 19. No quick game is dealt that its very first turn could win.
 20. Play again deals a quick game after a quick one, and a full game after a full one. New game opens with **Quick breakfast** on just when the game on the page is quick. A puzzle is never quick, and a tab's first game and Play Ingrid, after the last puzzle, are full games.
+
+Coming back:
+
+21. A tab has one game, and all that the page shows belongs to it. If the browser's Back returns to an earlier visit and the game has changed since, the page shows the newer game, with no look back, shuffle, hint or warning from before. If it hasn't changed, everything is as it was left.
 
 ## What's proved
 
@@ -89,7 +94,8 @@ Besides the limits above:
 
 - That the search picks its best turn. It's compared with a search that prunes nothing, up to three turns deep in whole games, and up to five once eight straps are out. On the page, each rival answers a position in which each would choose differently.
 - That each puzzle takes just the turns that it says and has one way to begin, and that the hints solve it, by trying every line.
-- That the game on the page is the one that's saved, that it stays the same while looking back, and that no shuffle, held thing or hint is left over from an earlier position. Every page test checks those after each event.
+- That the game on the page is the one that's saved, that it stays the same while looking back, and that no shuffle, held thing, hint, warning or preview is left over from an earlier position. Every page test checks those after each event.
+- Rule 21. Page tests replace the save at twelve kinds of moment and compare the page with a fresh visit, and test/back.mjs presses Chromium's own Back.
 - All that the page shows: the board, the close-up, the tilt, the rivals' looks, that a speech bubble keeps clear of the end-on picture, phones down to 320 pixels wide, what's in sight together at 375 by 667 and whether a try is acted out in sight, and also the keys and saving. On drawn games, the board's buttons are compared with the safe turns, and the list after a loss with a plain model of the rules. The side view exaggerates the tilt, and uses floating point. No rule reads it.
 
 No test checks how the sounds sound, or a browser that refuses to save or can't load the search's worker.

@@ -50,7 +50,10 @@ view Page() {
     </main>
     if @popup == :help { <Help on.close={@popup = :closed}/> }
     if @popup == :puzzles { <PuzzleList on.close={@popup = :closed}/> }
-    if @popup == :new_game { <NewGame on.close={@popup = :closed}/> }
+    if @popup == :new_game {
+      // Its switches start from the game on the page, which the browser's Back can change.
+      <NewGame key={play.current.opening()} on.close={@popup = :closed}/>
+    }
   </div>
 }
 

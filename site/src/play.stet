@@ -12,9 +12,12 @@ import ./rules/sitting { HalfTurn, Mode, Sitting }
 import ./rules/turn { Turn, things_in_reach }
 import ./sounds { Sound }
 
-// Each tab has a game of its own, which outlasts a reload.
+// Each tab has a game of its own, which outlasts a reload. A later visit in the tab may change it,
+// and the browser's Back then returns to this one with all its vars.
 var first_sitting = Sitting(:versus(:doug), :red, :full, random_seed())
-live saved = storage.slot("breakfast", @first_sitting, area: :session)
+
+live saved =
+  storage.slot("breakfast", @first_sitting, area: :session, on.outside_change: leave_position())
 
 // A slot doesn't save its default, so a reload would deal another. Only a value that differs from
 // the default can replace text that's unreadable.
@@ -200,11 +203,15 @@ fn sound_of(taken: Turn, next: Sitting) -> Sound {
 }
 
 fn show(next: Sitting) {
+  leave_position()
+  @saved.set(next)
+}
+
+fn leave_position() {
   clear_turn()
   look_back.close()
   ask_for_hint.stop()
   @hint = none
-  @saved.set(next)
 }
 
 fn random_seed() -> u32 { u32(Random.below(1_000_000_000)) }
