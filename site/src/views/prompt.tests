@@ -1,16 +1,20 @@
 import json
 import test_tabs { BoundingBox, BrowserTab, css, open_blank_tab, wait }
 import ../page_fixtures { take_turn }
-import ../rules/fixtures { played_out }
+import ../rules/fixtures { played, played_out }
+import ../rules/game { Game }
 import ../rules/puzzles { Puzzle }
+import ../rules/rivals
 import ../rules/sitting { Mode, Sitting }
 import ../rules/turn { Turn }
 
 with test_tabs
 
+// With no animation to draw, resizing is much quicker.
 fn open_window(is_touch: Bool) -> BrowserTab {
   tab = open_blank_tab()
   if is_touch { tab.add_touch_screen() }
+  tab.set_reduced_motion(true)
   tab.store(:local, "sound", "false")
   tab.visit("/")
   tab
@@ -24,6 +28,10 @@ fn load(tab: BrowserTab, played: Sitting) {
 
 fn overlap(a: BoundingBox, b: BoundingBox) -> Bool {
   a.x < b.x + b.width and b.x < a.x + a.width and a.y < b.y + b.height and b.y < a.y + a.height
+}
+
+fn any_overlap(these: [BoundingBox], those: [BoundingBox]) -> Bool {
+  these.any(a => those.any(b => overlap(a, b)))
 }
 
 // From the opening of "Daily bread", this lets Blue win at once.
@@ -42,4 +50,64 @@ test "a winning reply puts neither Try again nor Play again where Undo was" {
   wait(3s)
   expect page_fixtures.headline(tab).ends_with(" wins breakfast")
   expect not overlap(tab.bounding_box(onward), undo)
+}
+
+// The turns that both climbers would take by the hints, to the end of the game.
+fn hinted_turns(take game: Game) -> List<Turn> {
+  var turns = List<Turn>()
+  while rivals.hint(game, 0) is some(advised) {
+    turns.push(advised.turn)
+    game = played(game, advised.turn)
+  }
+
+  turns
+}
+
+// A game that begins from a puzzle's position with these turns, and then follows the hints.
+fn finished(mode: Mode, from: Puzzle, turns: [Turn]) -> Sitting {
+  begun = played_out(mode, from.game(), turns)
+  played_out(mode, from.game(), turns + hinted_turns(begun.game))
+}
+
+// From the opening of "One more bite", this uses up its turn and doesn't win.
+const wasted_turn = Turn { shuffle: :left, action: :slide(:pancakes, :left) }
+
+// Between them, these have every row of buttons that the prompt can show.
+fn stages() -> List<Sitting> {
+  lost = finished(:versus(:mabel), :daily_bread, [losing_turn])
+  got_away = finished(:puzzle(:one_more_bite), :one_more_bite, [wasted_turn])
+  [
+    lost.rewound(0),
+    lost.rewound(1),
+    lost,
+    got_away.rewound(1),
+    got_away.rewound(2),
+    got_away,
+    finished(:puzzle(:one_more_bite), :one_more_bite, []),
+    finished(:puzzle(:boiling_point), :boiling_point, []),
+  ]
+}
+
+// The prompt is tightest at the start of each layout, which is at 320, 736, 769 and 960.
+const widths = [
+  320, 340, 360, 375, 412, 600, 735, 736, 769, 800, 850, 959, 960, 1000, 1024, 1100, 1280, 1920,
+]
+
+test "no other button is ever on any part of a place where Undo can be" {
+  set_time_limit(120s)
+  tab = open_window(each(false, true))
+  var undos = Map<Int, List<BoundingBox>>(), others = Map<Int, List<BoundingBox>>()
+  for stage in stages() {
+    load(tab, stage)
+    for width in widths {
+      tab.resize(width, 1080)
+      undos.get_or_insert(width, []).push(tab.bounding_box("Undo"))
+      others.get_or_insert(width, []) += tab.bounding_boxes(css("button:not([aria-label=Undo])"))
+    }
+
+    // The rival hasn't replied meanwhile.
+    expect tab.stored(:session, "breakfast") == json.encode(stage)
+  }
+
+  expect widths.filter(width => any_overlap(undos[width], others[width])) == []
 }
