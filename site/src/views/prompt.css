@@ -34,3 +34,8 @@ p { margin: 0; font-size: 0.95rem; line-height: 1.3 }
 @container (width < 28rem) {
   .finished p { min-height: 2lh }
 }
+
+/* The buttons have to share a row, or Undo would drop out of it and leave its place to another. */
+@container (width < 20rem) {
+  button:not(.ghost) { padding-inline: 0.5rem }
+}

@@ -69,6 +69,7 @@ pub view Prompt() {
       <h2>{headline()}</h2>
       <p class.refusal={play.refused is not none}>{advice()}</p>
     </div>
+    <Onward/>
     if play.loser is none {
       <button
         class="ghost"
@@ -80,13 +81,13 @@ pub view Prompt() {
         <Icon name={icons.lightbulb}/><span class="wide-only">"Hint"</span>
       </button>
     }
-    <button class="ghost" aria-label="Undo" disabled={not play.can_undo} on.click={play.undo()}>
-      <Icon name={icons.undo_2}/><span class="wide-only">"Undo"</span>
-    </button>
     if play.is_over {
       <button on.click={play.start_looking_back()}><Icon name={icons.history}/>"Look back"</button>
     }
-    <Onward/>
+    // Undo comes last, so that no other button can take its place as the row changes.
+    <button class="ghost" aria-label="Undo" disabled={not play.can_undo} on.click={play.undo()}>
+      <Icon name={icons.undo_2}/><span class="wide-only">"Undo"</span>
+    </button>
   </section>
 }
 
