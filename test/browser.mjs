@@ -11,10 +11,16 @@ import { setTimeout as sleep } from "node:timers/promises"
 
 const types = { ".html": "text/html", ".js": "text/javascript", ".svg": "image/svg+xml" }
 
-async function serve() {
+// `search.download` says what becomes of each request for the search's script.
+async function serve(search) {
   const server = http.createServer((request, response) => {
     const name = request.url === "/" ? "/index.html" : request.url
     if (name === "/elsewhere") return response.end("Another page")
+    if (request.headers["sec-fetch-dest"] === "worker") {
+      if (search.download === "hangs") return
+      if (search.download === "fails") return response.writeHead(503).end()
+    }
+
     fs.readFile(path.join(process.env.SITE, name), (error, body) => {
       if (error) return response.writeHead(404).end()
       response.writeHead(200, { "content-type": types[path.extname(name)] }).end(body)
@@ -27,7 +33,12 @@ async function serve() {
 // Chromium takes DevTools commands on one pipe and answers on another. It ends when they close.
 function launch() {
   const profile = fs.mkdtempSync(path.join(os.tmpdir(), "breakfast-"))
-  const flags = ["--headless", "--remote-debugging-pipe", "--disable-background-networking"]
+  const flags = [
+    "--headless",
+    "--remote-debugging-pipe",
+    "--disable-background-networking",
+    "--force-prefers-reduced-motion",
+  ]
   if (process.env.STET_NO_BROWSER_SANDBOX === "1") flags.push("--no-sandbox")
   const chromium = spawn(
     process.env.CHROME ?? process.env.CHROME_PATH ?? "chromium",
@@ -73,8 +84,8 @@ export async function soon(check, seconds = 20) {
 }
 
 // Opens the page in a browser of its own, which closes when the test ends.
-export async function openPage(test) {
-  const server = await serve()
+export async function openPage(test, search = { download: "arrives" }) {
+  const server = await serve(search)
   const { send, close } = launch()
   test.after(async () => {
     await close()
