@@ -11,13 +11,19 @@ import { setTimeout as sleep } from "node:timers/promises"
 
 const types = { ".html": "text/html", ".js": "text/javascript", ".svg": "image/svg+xml" }
 
-// `search.download` says what becomes of each request for the search's script.
+// `search.download` says what becomes of each request for the search's script, and
+// `search.requests` counts them.
 async function serve(search) {
   const server = http.createServer((request, response) => {
     const name = request.url === "/" ? "/index.html" : request.url
     if (name === "/elsewhere") return response.end("Another page")
     if (request.headers["sec-fetch-dest"] === "worker") {
+      search.requests = (search.requests ?? 0) + 1
       if (search.download === "hangs") return
+      if (search.download === "hangs halfway") {
+        return response.writeHead(200, { "content-type": types[".js"] }).write("//")
+      }
+
       if (search.download === "fails") return response.writeHead(503).end()
     }
 
