@@ -1,11 +1,13 @@
 import icons { Icon }
 import site
+import worker
 import ./keys
 import ./look_back
 import ./play
 import ./rules/logbook { Logbook }
 import ./rules/sitting { Sitting }
 import ./sounds
+import ./thinking
 import ./views/board { Board }
 import ./views/climbers { Climbers }
 import ./views/commentary { Commentary }
@@ -27,6 +29,9 @@ claim never uses Sitting.after_rivals_turn except [play.take_rivals_turn]
 
 // Only a turn that's played adds to the logbook.
 claim never uses Logbook.record except [play.finish_turn]
+
+// Nothing can wait for a worker without the limit on its download.
+claim never uses worker.Workers except [thinking.run]
 
 type Popup = closed | new_game | puzzles | help
 

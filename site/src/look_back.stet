@@ -1,8 +1,8 @@
 // Looking back over a finished game. This works on a copy, and has no way to the game or its save.
-import worker
 import ./rules/review { Review }
 import ./rules/sitting { Sitting }
 import ./rules/verdict { Verdict }
+import ./thinking
 
 var review: Review? = none
 pub live is_open = @review is not none
@@ -48,11 +48,7 @@ action judge_turns() {
   restart if running
 
   while @review is some(so_far) and not so_far.is_complete() {
-    found = await worker.run(() => so_far.advanced())
-
-    // With no worker to be had, the page does the search itself, and hears presses in between.
-    if found is none { await sleep(50ms) }
-    @review = found else so_far.advanced()
+    @review = await thinking.run(() => so_far.advanced())
   }
 }
 

@@ -1,6 +1,5 @@
 // The game that's on the page, and the turn that's being put together.
 import storage
-import worker
 import ./logbook
 import ./look_back
 import ./rules/attempt { Attempt }
@@ -11,6 +10,7 @@ import ./rules/rivals { Hint, Plan }
 import ./rules/sitting { HalfTurn, Mode, Sitting }
 import ./rules/turn { Turn, things_in_reach }
 import ./sounds { Sound }
+import ./thinking
 
 // Each tab has a game of its own, which outlasts a reload. A later visit in the tab may change it,
 // and the browser's Back then returns to this one with all its vars.
@@ -167,17 +167,14 @@ pub action ask_for_hint() {
   @hint = await think_of_hint(@game)
 }
 
-// A search runs in a worker if one can be had, so that the platform keeps swinging meanwhile.
 fn think_of_reply(about: Sitting) -> Plan? {
   seed = random_seed()
-  found = await worker.run(() => about.rivals_plan(seed))
-  found else about.rivals_plan(seed)
+  await thinking.run(() => about.rivals_plan(seed))
 }
 
 fn think_of_hint(position: Game) -> Hint? {
   seed = random_seed()
-  found = await worker.run(() => rivals.hint(position, seed))
-  found else rivals.hint(position, seed)
+  await thinking.run(() => rivals.hint(position, seed))
 }
 
 action lurch(tried: Attempt) {
