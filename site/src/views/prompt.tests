@@ -1,6 +1,6 @@
 import json
 import test_tabs { BoundingBox, BrowserTab, css, open_blank_tab, wait }
-import ../page_fixtures { take_turn }
+import ../page_fixtures { click_each, take_turn }
 import ../rules/fixtures { played, played_out }
 import ../rules/game { Game }
 import ../rules/puzzles { Puzzle }
@@ -110,4 +110,21 @@ test "no other button is ever on any part of a place where Undo can be" {
   }
 
   expect widths.filter(width => any_overlap(undos[width], others[width])) == []
+}
+
+fn board_top(tab: BrowserTab) -> F64 { tab.bounding_box(css(".board")).y }
+
+test "the board stays put when a puzzle's turns run out" {
+  set_time_limit(120s)
+  width = each(960, 1000, 320, 340)
+  tab = open_window(width < 400)
+  tab.resize(width, 800)
+  load(tab, played_out(:puzzle(:one_more_bite), Puzzle.one_more_bite.game(), []))
+  click_each(tab, ["Shuffle left", "Reach for the pancakes"])
+  top = board_top(tab)
+  tab.click("Slide the pancakes left")
+  expect page_fixtures.headline(tab) == "Iron Ingrid's turn" and board_top(tab) == top
+  wait(3s)
+  expect page_fixtures.headline(tab) == "She got away. Play on?" and tab.is_visible("Try again")
+  expect board_top(tab) == top
 }
