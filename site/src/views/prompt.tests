@@ -128,3 +128,28 @@ test "the board stays put when a puzzle's turns run out" {
   expect page_fixtures.headline(tab) == "She got away. Play on?" and tab.is_visible("Try again")
   expect board_top(tab) == top
 }
+
+test "at each width the board has one place, for as long as any game or puzzle goes on" {
+  set_time_limit(120s)
+  tab = open_window(each(false, true))
+  openings = Puzzle.all.map(puzzle => played_out(:puzzle(puzzle), puzzle.game(), []))
+  var tops = Map<Int, F64>(), moved_at = Set<Int>()
+  for stage in stages().filter(it => it.game.loser() is none) + openings {
+    load(tab, stage)
+
+    // A hint is the longest advice. The first stage, which sets each place, has none.
+    if not tops.is_empty() and stage.is_person(stage.game.mover) {
+      tab.click("Hint")
+      wait(100ms)
+      expect page_fixtures.advice(tab).starts_with("Hint: ")
+    }
+
+    for width in widths {
+      tab.resize(width, 1080)
+      top = board_top(tab)
+      if tops.get_or_insert(width, top) != top { moved_at.add(width) }
+    }
+  }
+
+  expect widths.filter(width => moved_at.has(width)) == []
+}
