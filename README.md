@@ -54,6 +54,7 @@ The page:
 21. A tab has one game, and all that the page shows belongs to it. If the browser's Back returns to an earlier visit and the game has changed since, the page shows the newer game, with no look back, shuffle, hint or warning from before. If it hasn't changed, everything is as it was left.
 22. As a game goes on or ends, no other button takes any part of Undo's place, at any window size. So a press that comes after a rival's reply undoes the turn or does nothing.
 23. The search is downloaded when it's first needed. If that fails, or hasn't arrived in five seconds, the page does the same search itself, and may pause while it does. Later replies, hints and verdicts don't wait for the download, though they use it if it arrives after all.
+24. The top of the board stays in one place for as long as a game or a puzzle goes on, at any width from 320 pixels up.
 
 ## What's proved
 
@@ -98,7 +99,7 @@ Besides the limits above:
 - That each puzzle takes just the turns that it says and has one way to begin, and that the hints solve it, by trying every line.
 - That the game on the page is the one that's saved, that it stays the same while looking back, and that no shuffle, held thing, hint, warning or preview is left over from an earlier position. Every page test checks those after each event.
 - Rule 21. Page tests replace the save at twelve kinds of moment and compare the page with a fresh visit, and test/back.mjs presses Chromium's own Back.
-- Rule 22, at 18 widths from 320 to 1920 pixels, by mouse and by touch.
+- Rules 22 and 24, at 18 widths from 320 to 1920 pixels, by mouse and by touch. A much wider font could still need another line, and move the board.
 - Rule 23. test/download.mjs asks for a reply, a hint and a verdict while the real download arrives, fails or hangs.
 - All that the page shows: the board, the close-up, the tilt, the rivals' looks, that a speech bubble keeps clear of the end-on picture, phones down to 320 pixels wide, what's in sight together at 375 by 667 and whether a try is acted out in sight, and also the keys and saving. On drawn games, the board's buttons are compared with the safe turns, and the list after a loss with a plain model of the rules. The side view exaggerates the tilt, and uses floating point. No rule reads it.
 
