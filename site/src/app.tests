@@ -1,6 +1,8 @@
-import json
 import test_tabs { BrowserTab, css, open_tab, wait }
-import ./page_fixtures { click_each, headline, is_in_sight, leaning, open_game, open_phone }
+import ./page_fixtures {
+  draw_few_frames, fill_logbook, headline, is_in_sight, leaning, open_game, open_phone,
+  start_puzzle,
+}
 import ./rules/puzzles { Puzzle }
 import ./rules/rivals { Rival }
 import ./rules/sitting { Mode }
@@ -61,7 +63,7 @@ test "on a phone, Mute is on the screen and a puzzle's tick is inside its tile" 
   mute = tab.bounding_box("Mute")
   expect mute.x + mute.width <= 360.0
 
-  tab.store(:local, "logbook", `{"conquered":[{"puzzle":"on_eggshells"}]}`)
+  fill_logbook(tab, [:puzzle(:on_eggshells)])
   tab.click("Puzzles")
   expect not tab.overflows_horizontally(css(".tile:has(.conquered)"))
 }
@@ -70,7 +72,7 @@ test "on a phone, the prompt, the board, the notch counts and the tilt are in si
     with test_tabs {
   set_time_limit(120s)
   tab = open_phone(375, height: 667)
-  click_each(tab, ["Puzzles", css(".tile strong", text: "One more bite")])
+  start_puzzle(tab, "One more bite")
   expect tab.count(css(".cloth")) == 35 and tab.count(css(".room")) == 4
   for label in ["Hint", "Shuffle left", "Reach for the pancakes", "Eat the pancakes"] {
     tab.click(label)
@@ -89,7 +91,7 @@ test "nothing spills sideways on a phone, in any dialog or at a game's end" with
   set_time_limit(120s)
   tab = open_phone(each(320, 360, 412))
   wins = Rival.all.map(rival => Mode.versus(rival)) + Puzzle.all.map(puzzle => Mode.puzzle(puzzle))
-  tab.store(:local, "logbook", "\{\"conquered\":{json.encode(wins)}\}")
+  fill_logbook(tab, wins)
   expect does_everything_fit(tab)
   for label in ["Rules", "Let's eat", "New game", "Cancel", "Puzzles"] {
     tab.click(label)
@@ -109,7 +111,7 @@ test "nothing spills sideways on a phone, in any dialog or at a game's end" with
 test "a whole game ends with a winner, and with every try marked as past an edge" with test_tabs {
   set_time_limit(120s)
   tab = open_game("l.e.d.p ..k.s.. .R...B. ..u.m.. c.....b", 0, mode: :versus(:doug))
-  tab.set_frame_rate(4)
+  draw_few_frames(tab)
   while tab.count(css(".inquest")) == 0 {
     for kind in [
       ".choice:not(.unsafe, .dead-end)",
@@ -130,6 +132,6 @@ test "a whole game ends with a winner, and with every try marked as past an edge
 test "clicking at random breaks nothing" with test_tabs {
   set_time_limit(120s)
   tab = open_game(leaning, 4)
-  tab.set_frame_rate(4)
+  draw_few_frames(tab)
   tab.run_random_steps(60)
 }

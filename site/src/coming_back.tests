@@ -2,11 +2,11 @@
 import json
 import random
 import test_tabs { BrowserTab, css, wait }
-import ./page_fixtures { click_each, open_saved, take_turn, wait_for_verdicts }
-import ./rules/fixtures { blameless_loss, random_sitting }
-import ./rules/sitting { Sitting }
+import ./page_fixtures { click_each, draw_few_frames, open_sitting, take_turn, wait_for_verdicts }
 import ./rules/cargo { Climber }
 import ./rules/deal { Pace }
+import ./rules/fixtures { blameless_loss, random_sitting }
+import ./rules/sitting { Sitting }
 
 with test_tabs
 
@@ -34,8 +34,8 @@ type Moment =
 // Opens `blameless_loss` before its last two turns, or at its end, and goes on to this moment.
 fn open_at(moment: Moment) -> BrowserTab {
   is_over = moment is :feeling_a_try | :awaiting_verdicts | :looking_back
-  tab = open_saved(json.encode(blameless_loss().rewound(if is_over { 6 } else { 4 })))
-  tab.set_frame_rate(4)
+  tab = open_sitting(blameless_loss().rewound(if is_over { 6 } else { 4 }))
+  draw_few_frames(tab)
   match moment {
     :pointing => tab.hover("Shuffle left")
     :shuffled => tab.click("Shuffle left")
@@ -70,11 +70,11 @@ test "whatever it was doing, the page comes back as a fresh visit would show the
   come_back_to(tab, newer)
   wait(3s)
   expect tab.stored(:session, "breakfast") == json.encode(newer)
-  expect appearance(tab) == appearance(open_saved(json.encode(newer)))
+  expect appearance(tab) == appearance(open_sitting(newer))
 }
 
 test "an open New game comes back with the newer game's switches" {
-  tab = open_saved(json.encode(random_sitting(0)))
+  tab = open_sitting(random_sitting(0))
   tab.click("New game")
   (first, pace) = (each(Climber.all), each(Pace.all))
   come_back_to(tab, Sitting(:friends, first, pace, 1))

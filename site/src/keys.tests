@@ -1,5 +1,5 @@
 import test_tabs { css, wait }
-import ./page_fixtures { headline, leaning, open_game, press_each }
+import ./page_fixtures { draw_few_frames, headline, leaning, open_game, press_each }
 
 with test_tabs
 
@@ -31,7 +31,7 @@ test "the keys can't move the page's climber" {
 test "no key but Undo's changes anything at any stage of the rival's turn" {
   set_time_limit(120s)
   tab = open_game(leaning, 0, mode: :versus(:doug))
-  tab.set_frame_rate(4)
+  draw_few_frames(tab)
   press_each(tab, "right r left")
 
   // The rival is thinking, then has shuffled, and then is holding something.

@@ -1,10 +1,10 @@
 import json
 import test_tabs { BrowserTab, css, wait }
 import ./page_fixtures {
-  click_each, headline, look_back_over, moment, open_saved, press_each, press_turn, take_turn,
-  wait_for_verdicts,
+  click_each, counts, headline, look_back_over, moment, open_look_back, open_position, open_sitting,
+  press_each, press_turn, take_turn, ticks,
 }
-import ./rules/fixtures { as_saved, blameless_loss, blunders, played_out }
+import ./rules/fixtures { blameless_loss, blunders, played_out }
 import ./rules/puzzles { Puzzle }
 import ./rules/turn { Turn }
 
@@ -37,7 +37,7 @@ test "looking back shows earlier moments, and changes nothing" {
     () => {
       press_turn(tab, 5)
       expect weights(tab) == ["9", "12"]
-      expect tab.texts(css(".room")) == ["4 left", "20 right", "2 wall", "13 drop"]
+      expect counts(tab) == ["4 left", "20 right", "2 wall", "13 drop"]
       wait(6s)
       before = tab.screen()
       press_each(tab, "u h up down r e")
@@ -77,7 +77,7 @@ test "each moment is drawn as it was when it was played" {
   tab = look_back_over(blunders())
   tab.set_reduced_motion(true)
   press_turn(tab, turns + 1)
-  then = open_saved(json.encode(blunders().rewound(turns)))
+  then = open_sitting(blunders().rewound(turns))
   expect drawing(tab) == drawing(then)
   expect tab.texts(css(".climber")) == then.texts(css(".climber"))
 }
@@ -97,7 +97,7 @@ test "stepping stops at the opening and at the final position" {
 }
 
 test "Done and Escape bring back the finished game" {
-  tab = open_saved(json.encode(blunders()))
+  tab = open_sitting(blunders())
   finished = tab.screen()
   tab.click("Look back")
   press_turn(tab, 3)
@@ -127,7 +127,7 @@ test "a rival doesn't take a turn that's being looked at" {
 }
 
 test "a try that's being acted out doesn't follow into the look back" {
-  tab = open_saved(json.encode(blameless_loss()))
+  tab = open_sitting(blameless_loss())
   tab.click(css(".inquest button", text: tab.texts(css(".inquest button"))[0]))
   expect tab.count(css(".mood-alarmed")) == 4
   tab.click("Look back")
@@ -148,7 +148,7 @@ test "playing on drops the later turns, and the same game goes on" {
   tab.click("Play on from here")
   for _ in 0..2 {
     expect headline(tab) == "Red's turn" and weights(tab) == ["9", "12"]
-    expect tab.texts(css(".room")) == ["4 left", "20 right", "2 wall", "13 drop"]
+    expect counts(tab) == ["4 left", "20 right", "2 wall", "13 drop"]
     expect tab.stored(:session, "breakfast") == json.encode(blunders().rewound(4))
     tab.reload()
   }
@@ -156,8 +156,7 @@ test "playing on drops the later turns, and the same game goes on" {
   tab.click("Undo")
   expect tab.stored(:session, "breakfast") == json.encode(blunders().rewound(3))
   for taken in blunders().steps[3..] { take_turn(tab, taken.turn) }
-  tab.click("Look back")
-  wait_for_verdicts(tab)
+  open_look_back(tab)
   expect tab.count(css(".who")) == 8 and moment(tab) == "Turn 7 of 8: Red"
   expect tab.screen() == look_back_over(blunders()).screen()
 }
@@ -180,15 +179,14 @@ test "playing on is offered just before a person's turns, and the same rival ans
 const one_more_bite = Turn { shuffle: :left, action: :eat(:pancakes) }
 
 test "playing on in a solved puzzle keeps its tick" {
-  tab = open_saved(as_saved(:puzzle(:one_more_bite), Puzzle.one_more_bite.game()))
+  tab = open_position(Puzzle.one_more_bite.game(), mode: :puzzle(:one_more_bite))
   take_turn(tab, one_more_bite)
-  tab.click("Look back")
-  wait_for_verdicts(tab)
+  open_look_back(tab)
   expect tab.texts(css(".who, .turn-list .badge")) == ["1 You", "a win in 1"]
   tab.click("Play on from here")
   expect headline(tab) == "One more bite: win in 1 turn" and tab.is_disabled("Undo")
   tab.click("Puzzles")
-  expect tab.texts(css(".tile:has(.conquered) strong")) == ["One more bite"]
+  expect ticks(tab) == ["One more bite"]
 }
 
 test "looking back at a win earns no tick, but a win after playing on does" {

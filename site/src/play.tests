@@ -1,8 +1,9 @@
 import test_tabs { css, open_tab, wait }
 import ./page_fixtures {
-  advice, drawn_at, headline, leaning, offset, open_game, slide_the_kettle, click_each, open_saved,
+  advice, click_each, draw_few_frames, drawn_at, headline, leaning, offset, open_game,
+  open_position, slide_the_kettle,
 }
-import ./rules/fixtures { as_saved, drawn }
+import ./rules/fixtures { drawn }
 import ./rules/game { Game }
 import ./rules/rivals { Rival }
 
@@ -78,7 +79,12 @@ test "a reload keeps finished turns, and drops half of one" {
 
 test "a reload keeps a tab's first deal, and one that replaced an unreadable save" {
   set_time_limit(120s)
-  tab = if each(true, false) { open_tab("/") } else { open_saved("nonsense") }
+  tab = open_tab("/")
+  if each(false, true) {
+    tab.store(:session, "breakfast", "nonsense")
+    tab.reload()
+  }
+
   dealt = Thing.all.map(thing => drawn_at(tab, thing.name))
   tab.reload()
   expect Thing.all.map(thing => drawn_at(tab, thing.name)) == dealt
@@ -118,7 +124,7 @@ test "the page answers a turn, and the board takes no clicks meanwhile" {
 test "Undo takes back a turn, however far the reply has got" {
   set_time_limit(120s)
   tab = open_game(leaning, 0, mode: :versus(:doug))
-  tab.set_frame_rate(4)
+  draw_few_frames(tab)
   opening = tab.screen()
   expect tab.is_disabled("Undo")
   slide_the_kettle(tab)
@@ -173,7 +179,7 @@ test "Play again gives the first turn to whoever began, and not to the loser" {
   )
   laid = drawn(rows, red_ate: if first == :red { "" } else { "c" })
   opening = Game.from(laid, first, straps_out: 13) else panic("an unsafe position")
-  tab = open_saved(as_saved(:friends, opening))
+  tab = open_position(opening)
   click_each(tab, ["Shuffle left", "Reach for the pancakes", "Eat the pancakes"])
   expect headline(tab) == "{name} wins breakfast"
   tab.click("Play again")
@@ -192,8 +198,8 @@ test "each rival answers one position at their own strength" {
   )
   laid = drawn("...k..e ...R... ..u.... ...mB.. p.....s", red_ate: "lbd")
   position = Game.from(laid, :blue, straps_out: 9) else panic("an unsafe position")
-  tab = open_saved(as_saved(:versus(rival), position))
-  tab.set_frame_rate(4)
+  tab = open_position(position, mode: :versus(rival))
+  draw_few_frames(tab)
   wait(3s)
   expect tab.texts(css(".climber.blue p")) == ["Shuffled toward the wall and {deed}."]
 }

@@ -1,7 +1,7 @@
-import json
 import test_tabs { BrowserTab, css, wait }
 import ../page_fixtures {
-  is_in_sight, look_back_over, open_phone, moment, open_saved, press_turn, wait_for_verdicts,
+  draw_few_frames, is_in_sight, load, look_back_over, moment, open_look_back, open_phone,
+  open_sitting, press_turn, wait_for_verdicts,
 }
 import ../rules/fixtures { blameless_loss, blunders, random_sitting }
 
@@ -64,7 +64,7 @@ test "with no slip it says so, and opens where the winner first had a win in sig
 }
 
 test "while it's working it says so, answers presses and keeps to the turn that was chosen" {
-  tab = open_saved(json.encode(blameless_loss()))
+  tab = open_sitting(blameless_loss())
   tab.click("Look back")
   expect moment(tab) == "The final position"
   if each(true, false) { press_turn(tab, 6) } else { tab.press("left") }
@@ -74,13 +74,12 @@ test "while it's working it says so, answers presses and keeps to the turn that 
 
   // The choice isn't kept for the next time.
   tab.click("Done")
-  tab.click("Look back")
-  wait_for_verdicts(tab)
+  open_look_back(tab)
   expect moment(tab) == "Turn 4 of 6: Steady Mabel"
 }
 
 test "verdicts that come after Done don't bring the look back again" {
-  tab = open_saved(json.encode(blameless_loss()))
+  tab = open_sitting(blameless_loss())
   tab.click("Look back")
   expect tab.is_visible("Working out the verdicts…")
   tab.click("Done")
@@ -91,11 +90,9 @@ test "on a phone, the board and the stepping buttons are in sight together at ev
   set_time_limit(120s)
   played = each(blunders(), blameless_loss())
   tab = open_phone(375, height: 667)
-  tab.store(:session, "breakfast", json.encode(played))
-  tab.reload()
-  tab.set_frame_rate(4)
-  tab.click("Look back")
-  wait_for_verdicts(tab)
+  load(tab, played)
+  draw_few_frames(tab)
+  open_look_back(tab)
   next = tab.bounding_box("Next")
   for number in 1..=played.steps.size + 1 {
     press_turn(tab, number)
@@ -110,10 +107,8 @@ test "on a phone, the board and the stepping buttons are in sight together at ev
 test "nothing spills sideways while looking back" {
   set_time_limit(120s)
   tab = open_phone(each(320, 740))
-  tab.store(:session, "breakfast", json.encode(blunders()))
-  tab.reload()
-  tab.click("Look back")
-  wait_for_verdicts(tab)
+  load(tab, blunders())
+  open_look_back(tab)
   expect tab.is_visible("Play on from here")
   expect not tab.overflows_horizontally(css("html, .stepper, .commentary, .turn-list ol"))
 }

@@ -1,11 +1,11 @@
 import test_tabs { css }
-import ../page_fixtures { advice, leaning, open_game }
+import ../page_fixtures { advice, counts, leaning, open_game }
 
 with test_tabs
 
 test "the close-up counts the notches to the green's edges" {
   tab = open_game(leaning, 9)
-  expect tab.texts(css(".room")) == ["27 left", "3 right", "18 wall", "6 drop"]
+  expect counts(tab) == ["27 left", "3 right", "18 wall", "6 drop"]
   expect tab.is_visible("The right strap goes next, and takes 3 notches.")
   tab.click("Shuffle right")
   expect tab.texts(css(".room.over")) == ["-3 right"]

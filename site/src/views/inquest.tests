@@ -1,7 +1,7 @@
 import test_tabs { BrowserTab, css, wait }
-import ../page_fixtures { advice, headline, open_game, open_saved }
+import ../page_fixtures { advice, headline, open_game, open_position }
 import ../rules/cargo { Thing }
-import ../rules/fixtures { as_saved, random_game }
+import ../rules/fixtures { random_game }
 import ../rules/game { Game }
 
 with test_tabs
@@ -57,7 +57,7 @@ test "in any window, every try of a long list can be pressed with the platform i
   set_time_limit(120s)
   (width, height) = each((320, 560), (667, 340), (700, 1000), (844, 390), (1280, 720))
   lost = random_game(6).last() else panic("a game has positions")
-  tab = open_saved(as_saved(:friends, lost))
+  tab = open_position(lost)
   tab.resize(width, height)
   labels = tab.texts(css(".inquest button"))
   expect labels.size >= 7
@@ -91,7 +91,7 @@ test "a kettle that's jammed in a corner is no way out" {
 test "at the end of a drawn game, the list is the one that's worked out by hand" {
   set_time_limit(120s)
   lost = random_game(u32(each(0..30))).last() else panic("a game has positions")
-  tab = open_saved(as_saved(:friends, lost))
+  tab = open_position(lost)
   for way in ways {
     group = ".shuffle-{way.edge}"
     expect tab.texts(css("{group} p, {group} button")) == plain_findings(lost, way)

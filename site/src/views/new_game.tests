@@ -1,8 +1,8 @@
 import json
 import test_tabs { BrowserTab, css, wait }
 import ../page_fixtures {
-  click_each, headline, is_in_sight, leaning, moment, open_game, open_phone, press_turn, take_turn,
-  wait_for_verdicts,
+  click_each, counts, draw_few_frames, fill_logbook, headline, is_in_sight, leaning, moment,
+  open_game, open_look_back, open_phone, press_turn, start_puzzle, take_turn, ticks,
 }
 import ../rules/search
 import ../rules/sitting { Sitting }
@@ -12,8 +12,6 @@ with test_tabs
 const quick_counts: List<Text> = ["12 left", "15 right", "9 wall", "9 drop"]
 const full_counts: List<Text> = ["21 left", "24 right", "18 wall", "18 drop"]
 
-fn counts(tab: BrowserTab) -> List<Text> { tab.texts(css(".room")) }
-
 fn saved_in(tab: BrowserTab) -> Sitting {
   json.decode<Sitting>(tab.stored(:session, "breakfast") else panic("nothing was saved"))
 }
@@ -21,7 +19,7 @@ fn saved_in(tab: BrowserTab) -> Sitting {
 // Opens the page on a full game, and presses these in the New game dialog.
 fn open_new_game(labels: [Str]) -> BrowserTab {
   tab = open_game(leaning, 0)
-  tab.set_frame_rate(4)
+  draw_few_frames(tab)
   tab.click("New game")
   click_each(tab, labels)
   tab
@@ -69,8 +67,7 @@ test "Look back, Play on from here and Play again keep to a quick game's opening
   dealt = saved_in(tab)
   play_to_the_end(tab)
   turns = saved_in(tab).steps.size
-  tab.click("Look back")
-  wait_for_verdicts(tab)
+  open_look_back(tab)
   expect tab.count(css(".who")) == turns and tab.texts(css(".who"))[..2] == ["1 Red", "2 Blue"]
   press_turn(tab, 1)
   expect moment(tab) == "Turn 1 of {turns}: Red" and counts(tab) == quick_counts
@@ -106,7 +103,8 @@ test "a full game is still full once twelve straps are out, and so is the next" 
 
 test "a puzzle with twelve straps out isn't a quick game" {
   tab = open_new_game(["Quick breakfast", "A friend"])
-  click_each(tab, ["Puzzles", css(".tile strong", text: "Out of the pan"), "New game"])
+  start_puzzle(tab, "Out of the pan")
+  tab.click("New game")
   expect not tab.is_checked("Quick breakfast")
   tab.click("Dozy Doug")
   expect counts(tab) == full_counts
@@ -122,7 +120,7 @@ test "beating a rival in a quick game earns the same tick" {
   tab.click("New game")
   for is_on in [true, false] {
     expect tab.is_checked("Quick breakfast") == is_on
-    expect tab.texts(css(".tile:has(.conquered) strong")) == ["Dozy Doug"]
+    expect ticks(tab) == ["Dozy Doug"]
     tab.click("Quick breakfast")
   }
 }
@@ -135,8 +133,7 @@ test "Rules tells of a quick breakfast" {
 // The ticks make the tiles as large as they get.
 fn open_dialog_on_phone(width: Int) -> BrowserTab {
   tab = open_phone(width, height: 667)
-  wins = Rival.all.map(rival => Mode.versus(rival))
-  tab.store(:local, "logbook", "\{\"conquered\":{json.encode(wins)}\}")
+  fill_logbook(tab, Rival.all.map(rival => Mode.versus(rival)))
   tab.click("New game")
   expect tab.count(css(".tile")) == 4 and tab.count(css("dialog label")) == 2
   tab

@@ -1,6 +1,6 @@
 import json
-import test_tabs { BoundingBox, BrowserTab, css, open_blank_tab, wait }
-import ../page_fixtures { click_each, take_turn }
+import test_tabs { BoundingBox, BrowserTab, css, wait }
+import ../page_fixtures { click_each, draw_few_frames, load, open_window, take_turn }
 import ../rules/fixtures { played, played_out }
 import ../rules/game { Game }
 import ../rules/puzzles { Puzzle }
@@ -11,27 +11,13 @@ import ../rules/turn { Turn }
 with test_tabs
 
 // With no animation to draw, resizing is much quicker.
-fn open_window(is_touch: Bool) -> BrowserTab {
-  tab = open_blank_tab()
-  if is_touch { tab.add_touch_screen() }
+fn stop_animation(tab: BrowserTab) {
   tab.set_reduced_motion(true)
-  tab.store(:local, "sound", "false")
-  tab.visit("/")
-  tab
-}
-
-fn load(tab: BrowserTab, played: Sitting) {
-  tab.store(:session, "breakfast", json.encode(played))
-  tab.reload()
-  tab.set_frame_rate(4)
-}
-
-fn overlap(a: BoundingBox, b: BoundingBox) -> Bool {
-  a.x < b.x + b.width and b.x < a.x + a.width and a.y < b.y + b.height and b.y < a.y + a.height
+  draw_few_frames(tab)
 }
 
 fn any_overlap(these: [BoundingBox], those: [BoundingBox]) -> Bool {
-  these.any(a => those.any(b => overlap(a, b)))
+  these.any(a => those.any(b => a.overlaps(b)))
 }
 
 // From the opening of "Daily bread", this lets Blue win at once.
@@ -42,14 +28,14 @@ test "a winning reply puts neither Try again nor Play again where Undo was" {
   (mode, onward) =
     each((Mode.puzzle(:daily_bread), "Try again"), (Mode.versus(:mabel), "Play again"))
   (width, height) = each((1920, 1080), (1280, 800), (1024, 768), (375, 667))
-  tab = open_window(width == 375)
-  tab.resize(width, height)
+  tab = open_window(width, height, is_touch: width == 375)
+  stop_animation(tab)
   load(tab, played_out(mode, Puzzle.daily_bread.game(), []))
   take_turn(tab, losing_turn)
   undo = tab.bounding_box("Undo")
   wait(3s)
   expect page_fixtures.headline(tab).ends_with(" wins breakfast")
-  expect not overlap(tab.bounding_box(onward), undo)
+  expect not tab.bounding_box(onward).overlaps(undo)
 }
 
 // The turns that both climbers would take by the hints, to the end of the game.
@@ -95,7 +81,8 @@ const widths = [
 
 test "no other button is ever on any part of a place where Undo can be" {
   set_time_limit(120s)
-  tab = open_window(each(false, true))
+  tab = open_window(1920, 1080, is_touch: each(false, true))
+  stop_animation(tab)
   var undos = Map<Int, List<BoundingBox>>(), others = Map<Int, List<BoundingBox>>()
   for stage in stages() {
     load(tab, stage)
@@ -117,8 +104,8 @@ fn board_top(tab: BrowserTab) -> F64 { tab.bounding_box(css(".board")).y }
 test "the board stays put when a puzzle's turns run out" {
   set_time_limit(120s)
   width = each(960, 1000, 320, 340)
-  tab = open_window(width < 400)
-  tab.resize(width, 800)
+  tab = open_window(width, 800, is_touch: width < 400)
+  stop_animation(tab)
   load(tab, played_out(:puzzle(:one_more_bite), Puzzle.one_more_bite.game(), []))
   click_each(tab, ["Shuffle left", "Reach for the pancakes"])
   top = board_top(tab)
@@ -131,7 +118,8 @@ test "the board stays put when a puzzle's turns run out" {
 
 test "at each width the board has one place, for as long as any game or puzzle goes on" {
   set_time_limit(120s)
-  tab = open_window(each(false, true))
+  tab = open_window(1920, 1080, is_touch: each(false, true))
+  stop_animation(tab)
   openings = Puzzle.all.map(puzzle => played_out(:puzzle(puzzle), puzzle.game(), []))
   var tops = Map<Int, F64>(), moved_at = Set<Int>()
   for stage in stages().filter(it => it.game.loser() is none) + openings {

@@ -1,17 +1,12 @@
-import test_tabs { BrowserTab, css, open_tab, wait }
-import ../page_fixtures { advice, click_each, headline, open_game, open_saved }
-import ../rules/fixtures { as_saved, blameless_loss, drawn }
+import test_tabs { css, open_tab, wait }
+import ../page_fixtures {
+  advice, click_each, headline, open_game, open_position, open_puzzle, ticks,
+}
+import ../rules/fixtures { blameless_loss, drawn }
 import ../rules/game { Game }
 import ../rules/rivals { Rival }
 
 with test_tabs
-
-fn open_puzzle(title: Str) -> BrowserTab {
-  tab = open_tab("/")
-  tab.click("Puzzles")
-  tab.click(css(".tile strong", text: title))
-  tab
-}
 
 const one_more_bite = "...keud sl..... .....Rm ..b.p.. ..B...."
 const solution: List<Str> = ["Shuffle left", "Reach for the pancakes", "Eat the pancakes"]
@@ -27,7 +22,7 @@ test "a solved puzzle is ticked in every tab, and leads to the next" {
 
   other = open_tab("/")
   other.click("Puzzles")
-  expect other.texts(css(".tile:has(.conquered) strong")) == ["One more bite"]
+  expect ticks(other) == ["One more bite"]
 }
 
 test "a puzzle counts down the turns that are left" {
@@ -55,7 +50,7 @@ test "a win marks just that rival as beaten" {
   click_each(tab, solution)
   expect headline(tab) == "Breakfast is yours!"
   tab.click("New game")
-  expect tab.texts(css(".tile:has(.conquered) strong")) == ["Steady Mabel"]
+  expect ticks(tab) == ["Steady Mabel"]
 }
 
 // Hints that saw only three turns ahead would begin "Daily bread" wrongly.
@@ -83,7 +78,7 @@ test "a hint names the win that it begins, and only then" {
   wait(100ms)
   expect advice(tab) == "Hint: shuffle left. Slide the loaf toward the drop, for a win in 3."
 
-  other = open_saved(as_saved(:friends, blameless_loss().opening()))
+  other = open_position(blameless_loss().opening())
   other.click("Hint")
   wait(100ms)
   expect advice(other).starts_with("Hint: shuffle ") and not advice(other).contains("win")
@@ -107,7 +102,7 @@ test "neither a loss nor a win between friends goes in the logbook" {
     :blue,
     straps_out: 13,
   ) else panic("an unsafe position")
-  other = open_saved(as_saved(:versus(:doug), doomed))
+  other = open_position(doomed, mode: :versus(:doug))
   wait(3s)
   expect headline(other) == "Dozy Doug wins breakfast"
   expect other.stored(:local, "logbook") is none

@@ -1,6 +1,6 @@
 import test_tabs { BrowserTab, css, wait }
-import ../page_fixtures { click_each, open_game, open_phone, open_saved }
-import ../rules/fixtures { as_saved, random_game }
+import ../page_fixtures { click_each, open_game, open_phone, open_position, start_puzzle }
+import ../rules/fixtures { random_game }
 import ../rules/grid { Direction }
 import ../rules/turn { Turn }
 
@@ -41,7 +41,7 @@ test "early and late in a drawn game, the board offers just the safe turns" {
   set_time_limit(120s)
   positions = random_game(u32(each(0..4)))
   position = positions[each(1, positions.size - 2)]
-  expect offered_turns(open_saved(as_saved(:friends, position))) == position.safe_turns()
+  expect offered_turns(open_position(position)) == position.safe_turns()
 }
 
 // Whether this button covers the middle of a square of the cloth, counting from the middle one.
@@ -67,15 +67,10 @@ test "each button lies on the square that it's about" {
 test "the Eat button covers nobody's weight" {
   set_time_limit(120s)
   tab = open_phone(each(320, 375, 1280))
-  click_each(tab, ["Puzzles", css(".tile strong", text: "One more bite")])
+  start_puzzle(tab, "One more bite")
   click_each(tab, ["Shuffle left", "Reach for the pancakes"])
   wait(1s)
   expect tab.texts(css("[data-piece=red] .weight")) == ["6"]
   eat = tab.bounding_box(css(".mouthful"))
-  for weight in tab.bounding_boxes(css(".weight text")) {
-    expect weight.y >= eat.y + eat.height
-      or eat.y >= weight.y + weight.height
-      or weight.x >= eat.x + eat.width
-      or eat.x >= weight.x + weight.width
-  }
+  for weight in tab.bounding_boxes(css(".weight text")) { expect not weight.overlaps(eat) }
 }
