@@ -1,8 +1,9 @@
 import test_tabs { BrowserTab, css, open_tab, wait }
 import ./page_fixtures {
-  draw_few_frames, fill_logbook, headline, is_in_sight, leaning, open_game, open_phone,
+  buttons_for, draw_few_frames, fill_logbook, headline, is_in_sight, leaning, open_game, open_phone,
   start_puzzle,
 }
+import ./rules/fixtures { winning_bite }
 import ./rules/puzzles { Puzzle }
 import ./rules/rivals { Rival }
 import ./rules/sitting { Mode }
@@ -74,7 +75,7 @@ test "on a phone, the prompt, the board, the notch counts and the tilt are in si
   tab = open_phone(375, height: 667)
   start_puzzle(tab, "One more bite")
   expect tab.count(css(".cloth")) == 35 and tab.count(css(".room")) == 4
-  for label in ["Hint", "Shuffle left", "Reach for the pancakes", "Eat the pancakes"] {
+  for label in ["Hint"] + buttons_for(winning_bite) {
     tab.click(label)
     for part in [".prompt", ".cloth", ".room", ".side-view"] { expect is_in_sight(tab, part, 667) }
   }
@@ -100,7 +101,7 @@ test "nothing spills sideways on a phone, in any dialog or at a game's end" with
 
   expect tab.count(css(".conquered")) == Puzzle.all.size
   tab.click(css(".tile strong", text: "One more bite"))
-  for label in ["Shuffle left", "Reach for the pancakes", "Eat the pancakes"] {
+  for label in buttons_for(winning_bite) {
     tab.click(label)
     expect does_everything_fit(tab)
   }

@@ -4,9 +4,8 @@ import ./page_fixtures {
   click_each, counts, headline, look_back_over, moment, open_look_back, open_position, open_sitting,
   press_each, press_turn, take_turn, ticks,
 }
-import ./rules/fixtures { blameless_loss, blunders, played_out }
+import ./rules/fixtures { blameless_loss, blunders, played_out, winning_bite }
 import ./rules/puzzles { Puzzle }
-import ./rules/turn { Turn }
 
 with test_tabs
 
@@ -176,11 +175,9 @@ test "playing on is offered just before a person's turns, and the same rival ans
   expect headline(tab) == "Steady Mabel wins breakfast"
 }
 
-const one_more_bite = Turn { shuffle: :left, action: :eat(:pancakes) }
-
 test "playing on in a solved puzzle keeps its tick" {
   tab = open_position(Puzzle.one_more_bite.game(), mode: :puzzle(:one_more_bite))
-  take_turn(tab, one_more_bite)
+  take_turn(tab, winning_bite)
   open_look_back(tab)
   expect tab.texts(css(".who, .turn-list .badge")) == ["1 You", "a win in 1"]
   tab.click("Play on from here")
@@ -190,11 +187,11 @@ test "playing on in a solved puzzle keeps its tick" {
 }
 
 test "looking back at a win earns no tick, but a win after playing on does" {
-  tab = look_back_over(played_out(:versus(:doug), Puzzle.one_more_bite.game(), [one_more_bite]))
+  tab = look_back_over(played_out(:versus(:doug), Puzzle.one_more_bite.game(), [winning_bite]))
   press_each(tab, "right left")
   tab.click("Play on from here")
   expect tab.stored(:local, "logbook") is none
-  take_turn(tab, one_more_bite)
+  take_turn(tab, winning_bite)
   expect tab.stored(:local, "logbook") == `{"conquered":[{"versus":"doug"}]}`
 }
 

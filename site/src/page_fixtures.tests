@@ -83,11 +83,16 @@ pub fn start_puzzle(tab: BrowserTab, title: Str) {
   click_each(tab, ["Puzzles", css(".tile strong", text: title)])
 }
 
-pub fn take_turn(tab: BrowserTab, turn: Turn) {
-  tab.click("Shuffle {turn.shuffle.words}")
-  tab.click("Reach for the {turn.action.thing().name}")
-  tab.click(words.command(turn.action))
+// The three buttons that make up a turn.
+pub fn buttons_for(turn: Turn) -> List<Text> {
+  [
+    "Shuffle {turn.shuffle.words}",
+    "Reach for the {turn.action.thing().name}",
+    words.command(turn.action),
+  ]
 }
+
+pub fn take_turn(tab: BrowserTab, turn: Turn) { click_each(tab, buttons_for(turn)) }
 
 // This turn is safe from `leaning`, and leaves Blue a reply.
 pub fn slide_the_kettle(tab: BrowserTab) {

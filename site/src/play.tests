@@ -1,10 +1,11 @@
 import test_tabs { css, open_tab, wait }
 import ./page_fixtures {
   advice, click_each, draw_few_frames, drawn_at, headline, leaning, offset, open_game,
-  open_position, slide_the_kettle,
+  open_position, slide_the_kettle, take_turn,
 }
-import ./rules/fixtures { drawn }
+import ./rules/fixtures { blue_to_bite, drawn, winning_bite }
 import ./rules/game { Game }
+import ./rules/puzzles { Puzzle }
 import ./rules/rivals { Rival }
 
 with test_tabs
@@ -173,14 +174,9 @@ test "Red's late hint isn't shown to Blue" {
 }
 
 test "Play again gives the first turn to whoever began, and not to the loser" {
-  (first, rows, name) = each(
-    (Climber.red, "...keud sl..... .....Rm ..b.p.. ..B....", "Red"),
-    (Climber.blue, "...keud sl..... .....Bm ..b.p.. ..R....", "Blue"),
-  )
-  laid = drawn(rows, red_ate: if first == :red { "" } else { "c" })
-  opening = Game.from(laid, first, straps_out: 13) else panic("an unsafe position")
+  (opening, name) = each((Puzzle.one_more_bite.game(), "Red"), (blue_to_bite(), "Blue"))
   tab = open_position(opening)
-  click_each(tab, ["Shuffle left", "Reach for the pancakes", "Eat the pancakes"])
+  take_turn(tab, winning_bite)
   expect headline(tab) == "{name} wins breakfast"
   tab.click("Play again")
   expect headline(tab) == "{name}'s turn"

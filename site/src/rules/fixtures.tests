@@ -55,6 +55,18 @@ fn turn_between(from: Game, to: Game) -> Turn {
   from.safe_turns().first_where(turn => from.after(turn) == to) else panic("no turn leads there")
 }
 
+// This solves "One more bite".
+pub const winning_bite = Turn { shuffle: :left, action: :eat(:pancakes) }
+
+// This uses up that puzzle's one turn, and doesn't win.
+pub const wasted_turn = Turn { shuffle: :left, action: :slide(:pancakes, :left) }
+
+// "One more bite" with the climbers swapped, so that the winning bite is Blue's.
+pub fn blue_to_bite() -> Game {
+  Game.from(drawn("...keud sl..... .....Bm ..b.p.. ..R....", red_ate: "c"), :blue, straps_out: 13)
+    else panic("an unsafe position")
+}
+
 // Two friends play from the position of "Daily bread". Both blunder, and Blue wins.
 pub fn blunders() -> Sitting {
   played_out(:friends, Puzzle.daily_bread.game(), [

@@ -2,7 +2,7 @@ import ./fixtures { drawn, red_to_move }
 import ./layout { Point }
 
 // Blue has eaten everything, and sits in the middle.
-const leaning = """
+const only_cookware = """
   .......
   ......k
   s..BR..
@@ -10,16 +10,16 @@ const leaning = """
   .......
   """
 
-expect drawn(leaning).balance() == Point { x: 12, y: -2 }
+expect drawn(only_cookware).balance() == Point { x: 12, y: -2 }
 
 test "a shuffle may land on the boundary, but not past it" {
-  expect red_to_move(leaning, 6).patch().right == 18
-  expect red_to_move(leaning, 6).shuffled(:right)?.balance() == Point { x: 18, y: -2 }
-  expect red_to_move(leaning, 6, red_ate: "e").shuffled(:right) is none
+  expect red_to_move(only_cookware, 6).patch().right == 18
+  expect red_to_move(only_cookware, 6).shuffled(:right)?.balance() == Point { x: 18, y: -2 }
+  expect red_to_move(only_cookware, 6, red_ate: "e").shuffled(:right) is none
 }
 
 test "an action may land on the boundary, but not past it" {
-  game = red_to_move(leaning, 6)
+  game = red_to_move(only_cookware, 6)
   next = game.after(Turn { shuffle: :right, action: :slide(:kettle, :drop) }) else panic("refused")
   expect next.layout.balance() == Point { x: 18, y: 3 }
   expect (next.mover, next.straps_out) == (:blue, 7)
@@ -28,14 +28,14 @@ test "an action may land on the boundary, but not past it" {
 
 test "a safe action doesn't excuse an unsafe shuffle" {
   turn = Turn { shuffle: :right, action: :slide(:kettle, :left) }
-  expect red_to_move(leaning, 9).after(turn) is not none
-  expect red_to_move(leaning, 10).after(turn) is none
+  expect red_to_move(only_cookware, 9).after(turn) is not none
+  expect red_to_move(only_cookware, 10).after(turn) is none
 }
 
 test "a turn can't end on the strip that its strap takes away" {
   turn = Turn { shuffle: :right, action: :slide(:kettle, :drop) }
-  expect red_to_move(leaning, 8).after(turn) is not none
-  expect red_to_move(leaning, 9).after(turn) is none
+  expect red_to_move(only_cookware, 8).after(turn) is not none
+  expect red_to_move(only_cookware, 9).after(turn) is none
 }
 
 test "a climber who can reach nothing has lost" {
@@ -44,9 +44,9 @@ test "a climber who can reach nothing has lost" {
 }
 
 test "a game can't start off balance, or with two on a square" {
-  expect Game.from(drawn(leaning), :red, straps_out: 17) is not none
-  expect Game.from(drawn(leaning), :red, straps_out: 18) is none
-  layout = drawn(leaning)
+  expect Game.from(drawn(only_cookware), :red, straps_out: 17) is not none
+  expect Game.from(drawn(only_cookware), :red, straps_out: 18) is none
+  layout = drawn(only_cookware)
   expect Game.from(Layout { ..layout, red: layout.blue }, :red) is none
   expect Game.from(layout.with_place(:saucepan, layout.place(:kettle)), :red) is none
   expect Game.from(layout.with_place(:saucepan, :lying(layout.red)), :red) is none

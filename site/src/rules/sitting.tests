@@ -1,9 +1,7 @@
-import ./fixtures { as_saved, blameless_loss, played }
-
-const solution = Turn { shuffle: :left, action: :eat(:pancakes) }
+import ./fixtures { as_saved, blameless_loss, played, wasted_turn, winning_bite }
 
 const late_win = [
-  Turn { shuffle: :left, action: :slide(:pancakes, :left) },
+  wasted_turn,
   Turn { shuffle: :left, action: :eat(:banana) },
   Turn { shuffle: :drop, action: :eat(:pancakes) },
 ]
@@ -21,7 +19,7 @@ fn after_each(mode: Mode, turns: [Turn]) -> Sitting {
 }
 
 test "a puzzle is solved only by winning in time" {
-  expect after_each(:puzzle(:one_more_bite), [solution]).is_conquered()
+  expect after_each(:puzzle(:one_more_bite), [winning_bite]).is_conquered()
   expect not after_each(:puzzle(:one_more_bite), []).is_conquered()
   expect not after_each(:puzzle(:one_more_bite), late_win).is_conquered()
   expect after_each(:versus(:doug), late_win).is_conquered()
@@ -30,18 +28,18 @@ test "a puzzle is solved only by winning in time" {
 
 test "a saved sitting loads only if its steps lead by legal turns to its position" {
   opening = Puzzle.one_more_bite.game()
-  (step, ending) = (Step { from: opening, turn: solution }, played(opening, solution))
+  (step, ending) = (Step { from: opening, turn: winning_bite }, played(opening, winning_bite))
   expect load(:friends, ending, steps: [step]) is not none
   expect load(:friends, opening, steps: [step]) is none
   expect load(:friends, ending, steps: [step, step]) is none
 
-  illegal = Step { ..step, turn: Turn { ..solution, action: :eat(:kettle) } }
+  illegal = Step { ..step, turn: Turn { ..winning_bite, action: :eat(:kettle) } }
   expect load(:friends, ending, steps: [illegal]) is none
 }
 
 test "a saved puzzle loads only if it began from that puzzle's position" {
   opening = Puzzle.one_more_bite.game()
-  (step, ending) = (Step { from: opening, turn: solution }, played(opening, solution))
+  (step, ending) = (Step { from: opening, turn: winning_bite }, played(opening, winning_bite))
   expect load(:puzzle(:one_more_bite), ending, steps: [step]) is not none
   expect load(:puzzle(:boiling_point), ending, steps: [step]) is none
   expect load(:puzzle(:one_more_bite), ending) is none

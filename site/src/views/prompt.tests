@@ -1,7 +1,7 @@
 import json
 import test_tabs { BoundingBox, BrowserTab, css, wait }
-import ../page_fixtures { click_each, draw_few_frames, load, open_window, take_turn }
-import ../rules/fixtures { played, played_out }
+import ../page_fixtures { buttons_for, click_each, draw_few_frames, load, open_window, take_turn }
+import ../rules/fixtures { played, played_out, wasted_turn }
 import ../rules/game { Game }
 import ../rules/puzzles { Puzzle }
 import ../rules/rivals
@@ -55,9 +55,6 @@ fn finished(mode: Mode, from: Puzzle, turns: [Turn]) -> Sitting {
   played_out(mode, from.game(), turns + hinted_turns(begun.game))
 }
 
-// From the opening of "One more bite", this uses up its turn and doesn't win.
-const wasted_turn = Turn { shuffle: :left, action: :slide(:pancakes, :left) }
-
 // Between them, these have every row of buttons that the prompt can show.
 fn stages() -> List<Sitting> {
   lost = finished(:versus(:mabel), :daily_bread, [losing_turn])
@@ -107,9 +104,10 @@ test "the board stays put when a puzzle's turns run out" {
   tab = open_window(width, 800, is_touch: width < 400)
   stop_animation(tab)
   load(tab, played_out(:puzzle(:one_more_bite), Puzzle.one_more_bite.game(), []))
-  click_each(tab, ["Shuffle left", "Reach for the pancakes"])
+  buttons = buttons_for(wasted_turn)
+  click_each(tab, buttons[..2])
   top = board_top(tab)
-  tab.click("Slide the pancakes left")
+  tab.click(buttons[2])
   expect page_fixtures.headline(tab) == "Iron Ingrid's turn" and board_top(tab) == top
   wait(3s)
   expect page_fixtures.headline(tab) == "She got away. Play on?" and tab.is_visible("Try again")

@@ -1,20 +1,16 @@
 import test_tabs { css, open_tab, wait }
 import ../page_fixtures {
-  advice, click_each, headline, open_game, open_position, open_puzzle, ticks,
+  advice, buttons_for, click_each, headline, open_position, open_puzzle, take_turn, ticks,
 }
-import ../rules/fixtures { blameless_loss, drawn }
-import ../rules/game { Game }
+import ../rules/fixtures { blameless_loss, blue_to_bite, winning_bite }
 import ../rules/rivals { Rival }
 
 with test_tabs
 
-const one_more_bite = "...keud sl..... .....Rm ..b.p.. ..B...."
-const solution: List<Str> = ["Shuffle left", "Reach for the pancakes", "Eat the pancakes"]
-
 test "a solved puzzle is ticked in every tab, and leads to the next" {
   tab = open_puzzle("One more bite")
   expect headline(tab) == "One more bite: win in 1 turn"
-  click_each(tab, solution)
+  take_turn(tab, winning_bite)
   expect headline(tab) == "Solved!"
   expect advice(tab) == "Iron Ingrid can't safely reach anything."
   tab.click("Next puzzle")
@@ -46,8 +42,8 @@ test "running out of a puzzle's turns isn't a loss" {
 }
 
 test "a win marks just that rival as beaten" {
-  tab = open_game(one_more_bite, 13, mode: :versus(:mabel))
-  click_each(tab, solution)
+  tab = open_position(Puzzle.one_more_bite.game(), mode: :versus(:mabel))
+  take_turn(tab, winning_bite)
   expect headline(tab) == "Breakfast is yours!"
   tab.click("New game")
   expect ticks(tab) == ["Steady Mabel"]
@@ -93,29 +89,25 @@ test "a hint that comes after the turn has been taken is dropped" {
 }
 
 test "neither a loss nor a win between friends goes in the logbook" {
-  tab = open_game(one_more_bite, 13)
-  click_each(tab, solution)
+  tab = open_position(Puzzle.one_more_bite.game())
+  take_turn(tab, winning_bite)
   expect headline(tab) == "Red wins breakfast"
 
-  doomed = Game.from(
-    drawn("...keud sl..... .....Bm ..b.p.. ..R....", red_ate: "c"),
-    :blue,
-    straps_out: 13,
-  ) else panic("an unsafe position")
-  other = open_position(doomed, mode: :versus(:doug))
+  other = open_position(blue_to_bite(), mode: :versus(:doug))
   wait(3s)
   expect headline(other) == "Dozy Doug wins breakfast"
   expect other.stored(:local, "logbook") is none
 
-  won = open_game(one_more_bite, 13, mode: :versus(:doug))
-  click_each(won, solution)
+  won = open_position(Puzzle.one_more_bite.game(), mode: :versus(:doug))
+  take_turn(won, winning_bite)
   expect won.stored(:local, "logbook") == `{"conquered":[{"versus":"doug"}]}`
 }
 
 test "tabs that are open together each add their win, once" {
-  tabs =
-    [Rival.doug, :ingrid, :doug].map(rival => open_game(one_more_bite, 13, mode: :versus(rival)))
-  for label in solution {
+  tabs = [Rival.doug, :ingrid, :doug].map(
+    rival => open_position(Puzzle.one_more_bite.game(), mode: :versus(rival))
+  )
+  for label in buttons_for(winning_bite) {
     for tab in tabs { tab.click(label) }
   }
 

@@ -1,6 +1,8 @@
 import test_tabs { BrowserTab, css, wait }
-import ../page_fixtures { click_each, open_game, open_phone, open_position, start_puzzle }
-import ../rules/fixtures { random_game }
+import ../page_fixtures {
+  buttons_for, click_each, open_game, open_phone, open_position, start_puzzle,
+}
+import ../rules/fixtures { random_game, winning_bite }
 import ../rules/grid { Direction }
 import ../rules/turn { Turn }
 
@@ -68,7 +70,7 @@ test "the Eat button covers nobody's weight" {
   set_time_limit(120s)
   tab = open_phone(each(320, 375, 1280))
   start_puzzle(tab, "One more bite")
-  click_each(tab, ["Shuffle left", "Reach for the pancakes"])
+  click_each(tab, buttons_for(winning_bite)[..2])
   wait(1s)
   expect tab.texts(css("[data-piece=red] .weight")) == ["6"]
   eat = tab.bounding_box(css(".mouthful"))
