@@ -1,5 +1,7 @@
 import test_tabs { css, wait }
-import ./page_fixtures { draw_few_frames, headline, leaning, open_game, press_each }
+import ./page_fixtures {
+  advice, draw_few_frames, headline, leaning, open_game, open_puzzle, press_each,
+}
 
 with test_tabs
 
@@ -19,6 +21,19 @@ test "E eats only food that's held" {
   expect headline(tab) == "Red's turn"
   press_each(tab, "r e")
   expect tab.texts(css(".climber.red p")) == ["Shuffled right and ate the melon."]
+}
+
+test "a key that's held down does nothing more until it's pressed again" {
+  set_time_limit(120s)
+  tab = open_puzzle("One more bite")
+  tab.key_down("left")
+  tab.press("r")
+  for _ in 0..3 { tab.key_repeat("left") }
+  expect advice(tab) == "Eat the pancakes, or pick a way to slide."
+  expect tab.texts(css(".climber.red p")) == ["Hasn't stirred yet."]
+  tab.key_up("left")
+  tab.press("left")
+  expect tab.texts(css(".climber.red p")) == ["Shuffled left and slid the pancakes left."]
 }
 
 test "the keys can't move the page's climber" {

@@ -1,6 +1,6 @@
 // What the page tests share: ways to open the page, to play on it and to read it.
 import json
-import test_tabs { BrowserTab, becomes_true, css, open_blank_tab, open_tab }
+import test_tabs { BrowserTab, becomes_true, css, open_blank_tab, open_tab, wait }
 import ./rules/fixtures { played_out, red_to_move }
 import ./rules/game { Game }
 import ./rules/sitting { Mode, Sitting }
@@ -97,6 +97,17 @@ pub fn take_turn(tab: BrowserTab, turn: Turn) { click_each(tab, buttons_for(turn
 // This turn is safe from `leaning`, and leaves Blue a reply.
 pub fn slide_the_kettle(tab: BrowserTab) {
   click_each(tab, ["Shuffle right", "Reach for the kettle", "Slide the kettle left"])
+}
+
+pub fn ask_for_hint(tab: BrowserTab) {
+  tab.click("Hint")
+  wait(100ms)
+}
+
+// Takes the turn that's marked on the board, and waits for any reply.
+pub fn follow_hint(tab: BrowserTab) {
+  for _ in 0..3 { tab.click(css(".hinted")) }
+  wait(2s)
 }
 
 // Looking back

@@ -1,7 +1,7 @@
 import test_tabs { css, open_tab, wait }
 import ./page_fixtures {
   advice, click_each, draw_few_frames, drawn_at, headline, leaning, offset, open_game,
-  open_position, slide_the_kettle, take_turn,
+  open_position, open_puzzle, slide_the_kettle, take_turn,
 }
 import ./rules/fixtures { blue_to_bite, drawn, winning_bite }
 import ./rules/game { Game }
@@ -109,6 +109,18 @@ test "a saved game loads with the melon inside Red, but not with the kettle" {
   tab.reload()
   expect tab.count(css(".climber.red svg")) == meals
   expect tab.is_visible("Dead level") == (meals == 0)
+}
+
+test "if the browser refuses to save, the page says so and the game goes on" {
+  set_time_limit(120s)
+  refusal = "Your changes couldn't be saved on this device."
+  tab = open_puzzle("One more bite")
+  expect not tab.is_visible(refusal)
+  tab.set_storage_full(true)
+  take_turn(tab, winning_bite)
+  expect headline(tab) == "Solved!" and tab.is_visible(refusal)
+  tab.click("Undo")
+  expect headline(tab) == "One more bite: win in 1 turn"
 }
 
 test "the page answers a turn, and the board takes no clicks meanwhile" {

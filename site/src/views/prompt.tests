@@ -1,6 +1,9 @@
 import json
 import test_tabs { BoundingBox, BrowserTab, css, wait }
-import ../page_fixtures { buttons_for, click_each, draw_few_frames, load, open_window, take_turn }
+import ../page_fixtures {
+  ask_for_hint, buttons_for, click_each, counts, draw_few_frames, follow_hint, leaning, load,
+  open_game, open_position, open_puzzle, open_window, start_puzzle, take_turn, ticks,
+}
 import ../rules/fixtures { played, played_out, wasted_turn }
 import ../rules/game { Game }
 import ../rules/puzzles { Puzzle }
@@ -9,6 +12,59 @@ import ../rules/sitting { Mode, Sitting }
 import ../rules/turn { Turn }
 
 with test_tabs
+
+fn buttons(tab: BrowserTab) -> List<Text> { tab.texts(css(".prompt button")) }
+
+test "a puzzle that's won late isn't solved, and offers another try" {
+  set_time_limit(120s)
+  tab = open_puzzle("Pass the kettle")
+  take_turn(tab, Turn { shuffle: :wall, action: :slide(:kettle, :wall) })
+  expect page_fixtures.advice(tab) == "Looking for a way to leave you stranded…"
+  wait(3s)
+  expect tab.texts(css(".climber.blue p"))
+    == ["Shuffled right and slid the banana toward the drop."]
+  take_turn(tab, Turn { shuffle: :drop, action: :eat(:loaf) })
+  expect page_fixtures.headline(tab) == "A win, but there's a quicker one"
+  expect buttons(tab) == ["Try again", "Look back", "Undo"]
+  tab.click("Puzzles")
+  expect tab.count(css(".tile")) == 9 and ticks(tab) == []
+}
+
+test "the last puzzle leads to a full game against Ingrid, whatever game came before" {
+  set_time_limit(120s)
+  tab = open_game(leaning, 0)
+  draw_few_frames(tab)
+  click_each(tab, ["New game", "Quick breakfast", "Blue goes first", "A friend"])
+  expect page_fixtures.headline(tab) == "Blue's turn"
+  start_puzzle(tab, "Boiling point")
+  for _ in 0..3 {
+    ask_for_hint(tab)
+    follow_hint(tab)
+  }
+
+  expect buttons(tab) == ["Play Ingrid", "Look back", "Undo"]
+  tab.click("Play Ingrid")
+  expect tab.texts(css(".climber h2")) == ["You", "Iron Ingrid"]
+  expect page_fixtures.headline(tab) == "Your turn, in red"
+  expect counts(tab) == ["21 left", "24 right", "18 wall", "18 drop"]
+}
+
+test "the advice says what can be done with the thing that's held" {
+  set_time_limit(120s)
+  tab = open_puzzle("Hard cheese")
+  click_each(tab, ["Shuffle toward the drop", "Reach for the skillet"])
+  expect page_fixtures.advice(tab)
+    == "There's nothing safe to do with the skillet. Pick something else."
+  tab.click("Reach for the loaf")
+  expect page_fixtures.advice(tab) == "Eat the loaf, or pick a way to slide."
+}
+
+test "the advice is to shuffle back when nothing in reach is safe" {
+  tab = open_position(Puzzle.boiling_point.game())
+  take_turn(tab, Turn { shuffle: :wall, action: :slide(:kettle, :wall) })
+  tab.click("Shuffle left (dead end)")
+  expect page_fixtures.advice(tab) == "Nothing can be done safely from here. Shuffle back."
+}
 
 // With no animation to draw, resizing is much quicker.
 fn stop_animation(tab: BrowserTab) {
@@ -104,10 +160,10 @@ test "the board stays put when a puzzle's turns run out" {
   tab = open_window(width, 800, is_touch: width < 400)
   stop_animation(tab)
   load(tab, played_out(:puzzle(:one_more_bite), Puzzle.one_more_bite.game(), []))
-  buttons = buttons_for(wasted_turn)
-  click_each(tab, buttons[..2])
+  presses = buttons_for(wasted_turn)
+  click_each(tab, presses[..2])
   top = board_top(tab)
-  tab.click(buttons[2])
+  tab.click(presses[2])
   expect page_fixtures.headline(tab) == "Iron Ingrid's turn" and board_top(tab) == top
   wait(3s)
   expect page_fixtures.headline(tab) == "She got away. Play on?" and tab.is_visible("Try again")
@@ -125,8 +181,7 @@ test "at each width the board has one place, for as long as any game or puzzle g
 
     // A hint is the longest advice. The first stage, which sets each place, has none.
     if not tops.is_empty() and stage.is_person(stage.game.mover) {
-      tab.click("Hint")
-      wait(100ms)
+      ask_for_hint(tab)
       expect page_fixtures.advice(tab).starts_with("Hint: ")
     }
 

@@ -1,6 +1,7 @@
 import test_tabs { css, open_tab, wait }
 import ../page_fixtures {
-  advice, buttons_for, click_each, headline, open_position, open_puzzle, take_turn, ticks,
+  advice, ask_for_hint, buttons_for, click_each, follow_hint, headline, open_position, open_puzzle,
+  take_turn, ticks,
 }
 import ../rules/fixtures { blameless_loss, blue_to_bite, winning_bite }
 import ../rules/rivals { Rival }
@@ -56,12 +57,10 @@ test "following the hints solves a puzzle" {
   tab = open_puzzle(title)
   for taken in 0..turns {
     expect tab.count(css(".hinted")) == 0
-    tab.click("Hint")
-    wait(100ms)
+    ask_for_hint(tab)
     expect advice(tab).starts_with("Hint: shuffle ")
     expect advice(tab).ends_with(", for a win in {turns - taken}.")
-    for _ in 0..3 { tab.click(css(".hinted")) }
-    wait(2s)
+    follow_hint(tab)
   }
 
   expect headline(tab) == "Solved!"
@@ -70,13 +69,11 @@ test "following the hints solves a puzzle" {
 test "a hint names the win that it begins, and only then" {
   set_time_limit(120s)
   tab = open_puzzle("Daily bread")
-  tab.click("Hint")
-  wait(100ms)
+  ask_for_hint(tab)
   expect advice(tab) == "Hint: shuffle left. Slide the loaf toward the drop, for a win in 3."
 
   other = open_position(blameless_loss().opening())
-  other.click("Hint")
-  wait(100ms)
+  ask_for_hint(other)
   expect advice(other).starts_with("Hint: shuffle ") and not advice(other).contains("win")
 }
 
