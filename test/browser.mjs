@@ -14,7 +14,7 @@ const types = { ".html": "text/html", ".js": "text/javascript", ".svg": "image/s
 // `search.download` says what becomes of each request for the search's script, and
 // `search.requests` counts them.
 async function serve(search) {
-  const server = http.createServer((request, response) => {
+  const server = http.createServer(async (request, response) => {
     const name = request.url === "/" ? "/index.html" : request.url
     if (name === "/elsewhere") return response.end("Another page")
     if (request.headers["sec-fetch-dest"] === "worker") {
@@ -25,6 +25,7 @@ async function serve(search) {
       }
 
       if (search.download === "fails") return response.writeHead(503).end()
+      if (search.download === "takes seven seconds") await sleep(7000)
     }
 
     fs.readFile(path.join(process.env.SITE, name), (error, body) => {

@@ -42,6 +42,30 @@ for (const download of ["hangs", "fails"]) {
   })
 }
 
+// Counts the answers that come from workers. Each search there gives two, since thinking.stet sends
+// an empty job ahead of it.
+const countAnswers = `
+  window.answers = 0
+  window.Worker = class extends Worker {
+    constructor(...settings) {
+      super(...settings)
+      this.addEventListener("message", () => window.answers++)
+    }
+  }`
+
+test("a download that arrives late is used from then on", async t => {
+  const page = await openPage(t, { download: "takes seven seconds" })
+  await page.evaluate(countAnswers)
+  const asked = performance.now()
+  await hint(page, 10)
+  assert.ok(performance.now() - asked > withNoWait * 1000, "it didn't wait for the download")
+  assert.equal(await page.evaluate("answers"), 0)
+
+  await soon(async () => assert.equal(await page.evaluate("answers"), 1))
+  await hint(page, withNoWait)
+  assert.equal(await page.evaluate("answers"), 1 + 2)
+})
+
 describe("every job is done as well as ever, and only the first waits", { concurrency: 3 }, () => {
   const jobs = [reply, hint, verdict]
   for (const download of ["arrives", "fails", "hangs", "hangs halfway"]) {
