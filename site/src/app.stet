@@ -1,6 +1,7 @@
 import icons { Icon }
 import site
 import worker
+import ./current
 import ./keys
 import ./look_back
 import ./play
@@ -49,7 +50,7 @@ view Page() {
       <div class="playing">
         if look_back.is_open { <Commentary/> } else { <Prompt/> }
         <Board/>
-        if play.is_over and not look_back.is_open { <Inquest/> }
+        if current.is_over and not look_back.is_open { <Inquest/> }
         <Climbers/>
       </div>
     </main>
@@ -57,7 +58,7 @@ view Page() {
     if @popup == :puzzles { <PuzzleList on.close={@popup = :closed}/> }
     if @popup == :new_game {
       // Its switches start from the game on the page, which the browser's Back can change.
-      <NewGame key={play.current.opening()} on.close={@popup = :closed}/>
+      <NewGame key={current.sitting.opening()} on.close={@popup = :closed}/>
     }
   </div>
 }

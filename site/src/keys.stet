@@ -1,5 +1,6 @@
 // Playing by keyboard.
 import widgets/shortcuts { Command }
+import ./current
 import ./look_back
 import ./play
 import ./rules/grid { Direction }
@@ -27,7 +28,7 @@ pub const look_back_commands: List<Command<Browse>> = [
 
 var listener = shortcuts.Listener()
 
-live available = commands.filter(command => play.loser is none or command.id == :undo)
+live available = commands.filter(command => not current.is_over or command.id == :undo)
 
 pub fn press(event: KeyEvent) {
   if look_back.is_open { return browse(event) }
@@ -36,7 +37,7 @@ pub fn press(event: KeyEvent) {
 
   // A key that's held down would otherwise go on into the next climber's turn.
   if event.repeat { return }
-  if play.can_choose or order == :undo { obey(order) }
+  if current.can_choose or order == :undo { obey(order) }
 }
 
 fn browse(event: KeyEvent) {

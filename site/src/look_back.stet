@@ -21,7 +21,8 @@ pub live at = @chosen else match @opening {
   some(:no_turns) | none => @last
 }
 
-pub live shown = @reviewed?.rewound(@at)
+// The game as it was at that position.
+pub live rewound = @reviewed?.rewound(@at)
 
 // The turn that was taken from the position that's shown, unless that's the final one.
 pub live step = @reviewed?.steps.get(@at)

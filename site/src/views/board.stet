@@ -1,10 +1,12 @@
 // The platform from above, on which the game is played.
 import ../art/climber { ClimberArt }
 import ../art/things { ThingArt }
+import ../current
 import ../look_back
 import ../play
 import ../rules/cargo { Climber, Thing, total_weight }
 import ../rules/grid { Square, all_squares }
+import ../shown
 import ./marks { BalanceMark, PatchArea }
 import ./moods { mood_of }
 import ./targets { Targets }
@@ -30,7 +32,7 @@ pub view Board() {
       }
       <g transform="scale({notch})"><BalanceMark radius={2.9}/></g>
     </svg>
-    if play.can_choose { <Targets/> }
+    if current.can_choose { <Targets/> }
   </div>
 }
 
@@ -64,11 +66,11 @@ view Deck() {
 }
 
 view ThingPiece(thing: Thing) {
-  live is_eaten = play.layout.place(thing) is :inside(_)
+  live is_eaten = shown.layout.place(thing) is :inside(_)
 
   <Piece
     name={thing.name}
-    square={play.layout.square(thing)}
+    square={shown.layout.square(thing)}
     weight={thing.weight}
     is_gone={@is_eaten}
   >
@@ -77,13 +79,13 @@ view ThingPiece(thing: Thing) {
 }
 
 view ClimberPiece(climber: Climber) {
-  live weight = play.layout.weight(climber)
+  live weight = shown.layout.weight(climber)
 
-  <Piece name={climber.name} square={play.layout.seat(climber)} weight={@weight}>
+  <Piece name={climber.name} square={shown.layout.seat(climber)} weight={@weight}>
     <g transform="translate(0 38)">
       <ClimberArt
         climber={climber}
-        rival={play.current.rival()}
+        rival={current.sitting.rival()}
         weight={@weight}
         mood={mood_of(climber)}
       />

@@ -1,6 +1,7 @@
 // What the climbers say, in a bubble in the side view.
 import ../play
 import ../rules/cargo { Climber, Thing }
+import ../shown
 
 pub data Remark { speaker: Climber, text: Text }
 
@@ -24,16 +25,16 @@ table on_sliding(thing: Thing) -> Str? {
 
 pub fn remark() -> Remark? {
   if play.lurching is not none {
-    return Remark { speaker: play.game.mover.other(), text: "Back! Back! BACK!" }
+    return Remark { speaker: shown.game.mover.other(), text: "Back! Back! BACK!" }
   }
 
-  if play.loser is some(loser) {
+  if shown.loser is some(loser) {
     return Remark { speaker: loser, text: "I wasn't hungry anyway." }
   }
 
   if play.shuffled is not none { return none }
 
-  step = try play.shown.steps.last()
+  step = try shown.sitting.steps.last()
   text = match step.turn.action {
     :eat(thing) => on_eating(thing)
     :slide(thing, _) => try on_sliding(thing)

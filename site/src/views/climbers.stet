@@ -1,7 +1,8 @@
 // A card for each climber, with what they've eaten and what they did last.
 import ../art/things { ThingArt }
-import ../play
+import ../current
 import ../rules/cargo { Climber }
+import ../shown
 import ../words
 
 pub view Climbers() {
@@ -13,14 +14,14 @@ pub view Climbers() {
 view Card(climber: Climber) {
   <section class="climber panel {climber.name}">
     <header>
-      <h2>{words.name(play.current, climber)}</h2>
-      <span>"weight {play.game.layout.weight(climber)}"</span>
-      for thing in play.game.layout.eaten_by(climber) {
+      <h2>{words.name(current.sitting, climber)}</h2>
+      <span>"weight {shown.game.layout.weight(climber)}"</span>
+      for thing in shown.game.layout.eaten_by(climber) {
         <svg viewBox="-36 -54 72 64" role="img" aria-label="Ate the {thing.name}">
           <ThingArt thing={thing}/>
         </svg>
       }
     </header>
-    <p>{play.shown.last_turn(climber).map(words.report) else "Hasn't stirred yet."}</p>
+    <p>{shown.sitting.last_turn(climber).map(words.report) else "Hasn't stirred yet."}</p>
   </section>
 }

@@ -1,7 +1,9 @@
 // Takes the prompt's place while looking back, to step through the turns and tell of each.
 import icons { Icon }
+import ../current
 import ../look_back
 import ../play
+import ../shown
 import ../words
 import ./badges { Badges }
 
@@ -11,9 +13,9 @@ fn notice() -> Text? {
 }
 
 pub view Commentary() {
-  live mover = words.name(play.current, play.game.mover)
+  live mover = words.name(current.sitting, shown.game.mover)
 
-  <section class="commentary panel {play.game.mover.name}">
+  <section class="commentary panel {shown.game.mover.name}">
     <div class="stepper" role="group" aria-label="Looking back">
       <button aria-label="Previous" disabled={look_back.at == 0} on.click={look_back.previous()}>
         <Icon name={icons.chevron_left}/><span>"Previous"</span>

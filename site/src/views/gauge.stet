@@ -1,7 +1,9 @@
 // A close-up of the patch, ruled in notches, with the room that's left on each side of the point.
+import ../current
 import ../play
 import ../rules/grid { Direction }
 import ../rules/patch { next_strap, strap_length, widest }
+import ../shown
 import ./marks { BalanceMark, PatchArea, PatchBox }
 
 table label_position(edge: Direction) -> (Int, Int) {
@@ -27,16 +29,16 @@ pub view Gauge() {
       <h2>"Notches to spare"</h2>
       <p>"Anything that moves one square takes the point along by its own weight."</p>
       <p class="key staying">
-        if play.is_over {
+        if current.is_over {
           "A turn had to end on the green."
         } else {
           "End your turn on the green. Its edge counts."
         }
       </p>
-      if play.game.patch() != play.game.next_patch() {
+      if shown.game.patch() != shown.game.next_patch() {
         <p class="key going">
-          "The {next_strap(play.game.straps_out).name} strap "
-          if play.is_over {
+          "The {next_strap(shown.game.straps_out).name} strap "
+          if current.is_over {
             "was next to go."
           } else {
             "goes next, and takes {strap_length} notches."
@@ -71,8 +73,8 @@ view Preview() {
 
 view Room(edge: Direction) {
   // An unsafe shuffle is measured from the amber's edge, as it is in the words that refuse it.
-  live limits = play.lurching?.patch else play.game.next_patch()
-  live notches = @limits.room(play.balance, edge)
+  live limits = play.lurching?.patch else shown.game.next_patch()
+  live notches = @limits.room(shown.balance, edge)
   live at = label_position(edge)
 
   <text class="room" class.over={@notches < 0} x={@at.0} y={@at.1}>

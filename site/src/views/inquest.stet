@@ -1,4 +1,5 @@
 // After a loss, everything that the loser could have tried, and what was wrong with it.
+import ../current
 import ../play
 import ../rules/attempt { Attempt }
 import ../rules/finding
@@ -21,7 +22,7 @@ pub view Inquest() {
 }
 
 view Findings(direction: Direction) {
-  match finding.examine(play.game, direction) {
+  match finding.examine(current.game, direction) {
     :off_the_platform => <p>"That's off the platform."</p>
     :square_taken => <p>"That square is taken."</p>
     :unsafe_shuffle(tried) => <Try tried={tried} label="The shuffle itself"/>

@@ -1,11 +1,11 @@
 // The safe patch and the balance point, drawn in notches. The board and the close-up share them.
-import ../play
 import ../rules/patch { Patch }
+import ../shown
 
 // The strip that this turn's strap will take shows from under what will be left.
 pub view PatchArea() {
-  <PatchBox class="patch-going" patch={play.game.patch()}/>
-  <PatchBox class="patch-staying" patch={play.game.next_patch()}/>
+  <PatchBox class="patch-going" patch={shown.game.patch()}/>
+  <PatchBox class="patch-staying" patch={shown.game.next_patch()}/>
 }
 
 // This is a path because a patch can shrink to a line, and a flat <rect> isn't drawn at all.
@@ -15,8 +15,8 @@ pub view PatchBox(patch: Patch, ...path) {
 
 // The patch's outline is drawn again with the point, since pieces may be standing on it.
 pub view BalanceMark(radius: F64) {
-  <PatchBox class="patch-outline" patch={play.game.patch()}/>
-  <g class="balance-point" style.translate="{play.balance.x}px {play.balance.y}px">
+  <PatchBox class="patch-outline" patch={shown.game.patch()}/>
+  <g class="balance-point" style.translate="{shown.balance.x}px {shown.balance.y}px">
     <g transform="scale({radius})">
       <circle r="1.3" fill="#fff"/>
       <circle r="1" fill="#fff" stroke="#2b2140" stroke-width="0.22"/>

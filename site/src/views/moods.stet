@@ -2,13 +2,14 @@
 import ../art/climber { Mood }
 import ../play
 import ../rules/cargo { Climber }
+import ../shown
 
 live least_room =
-  play.game.patch().room(play.balance, play.game.patch().tightest_edge(play.balance))
+  shown.game.patch().room(shown.balance, shown.game.patch().tightest_edge(shown.balance))
 
 pub fn mood_of(climber: Climber) -> Mood {
   if play.lurching is not none { return :alarmed }
-  if play.loser is some(loser) {
+  if shown.loser is some(loser) {
     return if loser == climber { :glum } else { :smug }
   }
 

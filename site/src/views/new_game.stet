@@ -1,6 +1,7 @@
 // The dialog in which to choose the next game.
 import widgets/dialog
 import ../art/climber { ClimberArt, Mood }
+import ../current
 import ../logbook
 import ../play
 import ../rules/cargo { Climber }
@@ -14,8 +15,8 @@ table portrait_mood(rival: Rival) -> Mood {
 }
 
 pub view NewGame(on.close) {
-  var does_blue_start = play.current.opening().mover == :blue
-  var is_quick = play.current.pace() == :quick
+  var does_blue_start = current.sitting.opening().mover == :blue
+  var is_quick = current.sitting.pace() == :quick
 
   fn start(mode: Mode) {
     play.start(

@@ -25,9 +25,9 @@ fn open_new_game(labels: [Str]) -> BrowserTab {
 // Takes the people's turns, and waits for a rival's.
 fn play_to_the_end(tab: BrowserTab) {
   loop {
-    current = saved_in(tab)
-    turn = search.choose(current.game, 3) else return
-    if current.is_person(current.game.mover) { take_turn(tab, turn) } else { wait(3s) }
+    saved = saved_in(tab)
+    turn = search.choose(saved.game, 3) else return
+    if saved.is_person(saved.game.mover) { take_turn(tab, turn) } else { wait(3s) }
   }
 }
 

@@ -1,27 +1,28 @@
 // Says whose turn it is, and what to do next.
 import icons { Icon }
+import ../current
 import ../play
 import ../rules/cargo { Climber }
 import ../rules/rivals { Hint }
 import ../words
 
-live mover = words.name(play.current, play.game.mover)
+live mover = words.name(current.sitting, current.game.mover)
 
-fn is_you(climber: Climber) -> Bool { climber == :red and play.current.rival() is not none }
+fn is_you(climber: Climber) -> Bool { climber == :red and current.sitting.rival() is not none }
 
 fn headline() -> Text {
-  if play.loser is some(loser) { return result_for(loser.other()) }
-  if not is_you(play.game.mover) { return "{@mover}'s turn" }
-  :puzzle(puzzle) = play.current.mode else return "Your turn, in red"
-  left = play.current.turns_left(puzzle)
+  if current.loser is some(loser) { return result_for(loser.other()) }
+  if not is_you(current.game.mover) { return "{@mover}'s turn" }
+  :puzzle(puzzle) = current.sitting.mode else return "Your turn, in red"
+  left = current.sitting.turns_left(puzzle)
   if left <= 0 { return "She got away. Play on?" }
   "{puzzle.title}: win in {left.with_noun("turn", "turns")}"
 }
 
 fn result_for(winner: Climber) -> Text {
-  if not is_you(winner) { return "{words.name(play.current, winner)} wins breakfast" }
-  if play.current.mode is :puzzle(_) {
-    return if play.current.is_conquered() { "Solved!" } else { "A win, but there's a quicker one" }
+  if not is_you(winner) { return "{words.name(current.sitting, winner)} wins breakfast" }
+  if current.sitting.mode is :puzzle(_) {
+    return if current.sitting.is_conquered() { "Solved!" } else { "A win, but there's a quicker one" }
   }
 
   "Breakfast is yours!"
@@ -32,8 +33,8 @@ fn advice() -> Text {
     return "Whoa! That would put the balance {words.overshoot(tried)}."
   }
 
-  if play.loser is not none { return "{@mover} can't safely reach anything." }
-  if not play.can_choose { return "Looking for a way to leave you stranded…" }
+  if current.is_over { return "{@mover} can't safely reach anything." }
+  if not current.can_choose { return "Looking for a way to leave you stranded…" }
   if play.hint is some(Hint { turn, win })
       and (play.shuffled?.shuffle else turn.shuffle) == turn.shuffle {
     promise = if win is none { "" } else { ", for {words.prospect(win)}" }
@@ -62,26 +63,26 @@ fn advice() -> Text {
 }
 
 pub view Prompt() {
-  live featured = play.loser?.other() else play.game.mover
+  live featured = current.loser?.other() else current.game.mover
 
-  <section class="prompt panel {@featured.name}" class.finished={play.is_over}>
+  <section class="prompt panel {@featured.name}" class.finished={current.is_over}>
     <div role="status">
       <h2>{headline()}</h2>
       <p class.refusal={play.refused is not none}>{advice()}</p>
     </div>
     <Onward/>
-    if play.loser is none {
+    if not current.is_over {
       <button
         class="ghost"
         aria-label="Hint"
         aria-busy={play.ask_for_hint.running}
-        disabled={not play.can_choose}
+        disabled={not current.can_choose}
         on.click={play.ask_for_hint()}
       >
         <Icon name={icons.lightbulb}/><span class="wide-only">"Hint"</span>
       </button>
     }
-    if play.is_over {
+    if current.is_over {
       <button on.click={play.start_looking_back()}><Icon name={icons.history}/>"Look back"</button>
     }
     // Undo comes last, so that no other button can take its place as the row changes.
@@ -93,9 +94,9 @@ pub view Prompt() {
 
 // The button that leads on from a finished game, or from a puzzle whose turns have run out.
 view Onward() {
-  if play.current.mode is :puzzle(puzzle) {
-    if not play.current.is_conquered() {
-      if play.loser is not none or play.current.turns_left(puzzle) <= 0 {
+  if current.sitting.mode is :puzzle(puzzle) {
+    if not current.sitting.is_conquered() {
+      if current.is_over or current.sitting.turns_left(puzzle) <= 0 {
         <button class="primary" on.click={play.play_again()}>"Try again"</button>
       }
     } else if puzzle.next() is some(next) {
@@ -103,7 +104,7 @@ view Onward() {
     } else {
       <button class="primary" on.click={play.start(:versus(:ingrid))}>"Play Ingrid"</button>
     }
-  } else if play.loser is not none {
+  } else if current.is_over {
     <button class="primary" on.click={play.play_again()}>"Play again"</button>
   }
 }

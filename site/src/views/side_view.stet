@@ -3,11 +3,12 @@ import math { tau }
 import ../art/climber { ClimberArt }
 import ../art/scenery { Scenery }
 import ../art/things { ThingArt }
-import ../play
+import ../current
 import ../rules/cargo { total_weight }
 import ../rules/game { longest_game }
 import ../rules/grid { Direction, all_squares, last_column, last_row }
 import ../rules/patch { next_strap, times_let_out }
+import ../shown
 import ../sway { Figure, Spot }
 import ../words
 import ./chatter
@@ -22,7 +23,7 @@ const half_depth = F64(last_row) + 0.5
 // The bird is this many degrees above a level deck.
 const elevation = 21.0
 
-var motion = sway.at_rest(play.layout)
+var motion = sway.at_rest(shown.layout)
 
 live roll = degrees(@motion.lean.x)
 live pitch = degrees(@motion.lean.y)
@@ -31,9 +32,9 @@ fn degrees(notches: F64) -> F64 { (notches * 0.6).clamp(-20.0, 20.0) }
 fn radians(angle: F64) -> F64 { angle * tau / 360.0 }
 
 task swing {
-  restart on play.layout
+  restart on shown.layout
 
-  goal = sway.at_rest(play.layout)
+  goal = sway.at_rest(shown.layout)
   is_animated = not Window.matches_media("(prefers-reduced-motion: reduce)")
   var last_frame = await Window.next_frame()
   while is_animated and not @motion.has_reached(goal) {
@@ -67,7 +68,7 @@ fn outline(left: F64, back: F64, right: F64, front: F64) -> Text {
 pub view SideView() {
   <figure class="side-view">
     <svg viewBox="0 0 600 450" role="img" aria-label="The platform from the side">
-      <Scenery daylight={F64(play.game.straps_out) / F64(longest_game)}/>
+      <Scenery daylight={F64(shown.game.straps_out) / F64(longest_game)}/>
       <g class="rig">
         <Tent/>
         <Deck/>
@@ -92,7 +93,7 @@ pub view SideView() {
       <EndOn/>
       <Speech/>
     </svg>
-    <figcaption>{words.lean(play.balance)}</figcaption>
+    <figcaption>{words.lean(shown.balance)}</figcaption>
   </figure>
 }
 
@@ -111,7 +112,7 @@ view Tent() {
 
 view Deck() {
   live rim = outline(-half_width, -half_depth, half_width, half_depth)
-  live safe = play.game.patch()
+  live safe = shown.game.patch()
 
   <polygon points={@rim} fill="#fbf0d9"/>
   for square in all_squares key (square.x, square.y) {
@@ -138,9 +139,9 @@ fn squares(notches: Int) -> F64 { F64(notches) / F64(total_weight) }
 view Strap(edge: Direction) {
   live end = project(F64(edge.dx) * half_width, F64(edge.dy) * half_depth)
   live line = points([anchor, @end])
-  live slipped = 18 + 8 * times_let_out(edge, play.game.straps_out)
+  live slipped = 18 + 8 * times_let_out(edge, shown.game.straps_out)
 
-  <polyline class="strap" class.next={edge == next_strap(play.game.straps_out)} points={@line}/>
+  <polyline class="strap" class.next={edge == next_strap(shown.game.straps_out)} points={@line}/>
   <polyline class="buckle" points={@line} pathLength="100" style.stroke-dashoffset="{-@slipped}"/>
 }
 
@@ -156,12 +157,12 @@ view Passenger(figure: Figure) {
       :climber(climber) => <g transform="skewX({@roll * 0.9})">
         <ClimberArt
           climber={climber}
-          rival={play.current.rival()}
-          weight={play.layout.weight(climber)}
+          rival={current.sitting.rival()}
+          weight={shown.layout.weight(climber)}
           mood={mood_of(climber)}
         />
       </g>
-      :thing(thing) => <g class="thing" class.eaten={play.layout.place(thing) is :inside(_)}>
+      :thing(thing) => <g class="thing" class.eaten={shown.layout.place(thing) is :inside(_)}>
         <ThingArt thing={thing}/>
       </g>
     }

@@ -1,5 +1,6 @@
 // The buttons that lie over the board's squares.
 import icons { Icon }
+import ../current
 import ../play
 import ../rules/attempt { Attempt }
 import ../rules/cargo { Thing }
@@ -8,7 +9,7 @@ import ../words
 
 pub view Targets() {
   <div
-    class="targets {play.game.mover.name}"
+    class="targets {current.game.mover.name}"
     class.lurching={play.lurching is not none}
     role="group"
     aria-label="Choices"
@@ -17,7 +18,7 @@ pub view Targets() {
     for tried in play.choices key words.choice(tried) { <ChoiceTarget tried={tried}/> }
     if play.shuffled is not none and play.held is none {
       <SquareButton
-        square={play.game.layout.seat(play.game.mover)}
+        square={current.game.layout.seat(current.game.mover)}
         class="back"
         aria-label="Shuffle back"
         on.click={play.clear_turn()}
@@ -53,8 +54,8 @@ view ThingTarget(thing: Thing) {
 view ChoiceTarget(tried: Attempt) {
   // Food is eaten by bringing it to the climber's own square.
   live square = tried.action.map(action => tried.layout.square(action.thing()))
-    else tried.layout.seat(play.game.mover)
-  live is_dead_end = tried.is_safe() and play.game.safe_turns_by(tried.shuffle).is_empty()
+    else tried.layout.seat(current.game.mover)
+  live is_dead_end = tried.is_safe() and current.game.safe_turns_by(tried.shuffle).is_empty()
   live warning = if not tried.is_safe() {
     " (unsafe)"
   } else if @is_dead_end {

@@ -1,6 +1,6 @@
 // The turns of the game that's being looked back over.
+import ../current
 import ../look_back
-import ../play
 import ../rules/sitting { Step }
 import ../words
 import ./badges { Badges }
@@ -18,7 +18,7 @@ pub view TurnList() {
   <section class="turn-list panel">
     <h2>"The turns"</h2>
     <ol>
-      for at, step in play.current.steps key at {
+      for at, step in current.sitting.steps key at {
         <Row at={at}><Summary at={at} step={step}/></Row>
       }
       <Row at={look_back.last}><span class="what">"The final position"</span></Row>
@@ -47,7 +47,7 @@ view Row(at: Size, children: view()) {
 
 view Summary(at: Size, step: Step) {
   <span class="who {step.from.mover.name}">
-    "{at + 1} {words.name(play.current, step.from.mover)}"
+    "{at + 1} {words.name(current.sitting, step.from.mover)}"
   </span>
   if look_back.verdict_at(at) is some(verdict) {
     <Badges verdict={verdict}/>
