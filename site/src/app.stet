@@ -5,6 +5,7 @@ import ./current
 import ./keys
 import ./look_back
 import ./play
+import ./reply
 import ./rules/logbook { Logbook }
 import ./rules/sitting { Sitting }
 import ./sounds
@@ -25,8 +26,8 @@ import ./views/turn_list { TurnList }
 const config = site.Config { base: "./" }
 
 // No click or key, anywhere on the page, can shuffle the rival's climber or take its turn.
-claim never uses Sitting.rivals_shuffle except [play.take_rivals_turn]
-claim never uses Sitting.after_rivals_turn except [play.take_rivals_turn]
+claim never uses Sitting.rivals_shuffle except [reply.take_rivals_turn]
+claim never uses Sitting.after_rivals_turn except [reply.take_rivals_turn]
 
 // Only a turn that's played adds to the logbook.
 claim never uses Logbook.record except [play.finish_turn]

@@ -1,5 +1,8 @@
 import test_tabs { BrowserTab, css, open_tab, wait }
-import ./page_fixtures { buttons_for, draw_few_frames, fill_logbook, headline, is_in_sight, leaning, open_game, open_phone, start_puzzle }
+import ./page_fixtures {
+  buttons_for, draw_few_frames, fill_logbook, headline, is_in_sight, leaning, open_game, open_phone,
+  start_puzzle,
+}
 import ./rules/fixtures { winning_bite }
 import ./rules/puzzles { Puzzle }
 import ./rules/rivals { Rival }

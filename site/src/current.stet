@@ -1,8 +1,9 @@
 // The game as it stands, which is the one that's saved. A look back doesn't change anything here.
 // What's drawn is in shown.stet.
 import storage
+import ./choosing
+import ./hint
 import ./look_back
-import ./play
 import ./rules/sitting { Sitting }
 import ./seeds
 
@@ -40,7 +41,7 @@ pub fn replace_with(next: Sitting) {
 // All that the page shows belongs to the game as it stands (README.md's rule 21). So whenever that
 // changes, from here or from outside, this drops whatever was about the old position.
 fn drop_leftovers() {
-  play.clear_turn()
+  choosing.clear()
   look_back.close()
-  play.forget_hint()
+  hint.forget()
 }

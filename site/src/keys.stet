@@ -1,6 +1,8 @@
 // Playing by keyboard.
 import widgets/shortcuts { Command }
+import ./choosing
 import ./current
+import ./hint
 import ./look_back
 import ./play
 import ./rules/grid { Direction }
@@ -55,18 +57,19 @@ fn obey(order: Order) {
     :eat => choose_by(none)
     :next_thing => hold_next()
     :undo => play.undo()
-    :hint => play.ask_for_hint()
+    :hint => hint.ask()
   }
 }
 
 fn choose_by(direction: Direction?) {
-  if play.choices.first_where(tried => tried.direction() == direction) is some(tried) {
+  if choosing.choices.first_where(tried => tried.direction() == direction) is some(tried) {
     play.choose(tried)
   }
 }
 
 fn hold_next() {
-  after_held = play.reachable.find_where(thing => thing == play.held).map(at => at + 1) else 0
-  thing = (play.reachable.get(after_held) else play.reachable.first()) else return
-  if thing != play.held { play.hold(thing) }
+  after_held =
+    choosing.reachable.find_where(thing => thing == choosing.held).map(at => at + 1) else 0
+  thing = (choosing.reachable.get(after_held) else choosing.reachable.first()) else return
+  if thing != choosing.held { choosing.hold(thing) }
 }

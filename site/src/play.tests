@@ -3,6 +3,7 @@ import ./page_fixtures {
   advice, click_each, draw_few_frames, drawn_at, headline, leaning, offset, open_game,
   open_position, open_puzzle, slide_the_kettle, take_turn,
 }
+import ./rules/cargo { Thing }
 import ./rules/fixtures { blue_to_bite, drawn, winning_bite }
 import ./rules/game { Game }
 import ./rules/puzzles { Puzzle }

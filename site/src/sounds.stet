@@ -1,6 +1,8 @@
 // The noises of breakfast, each made of a few sliding tones.
 import browser
 import storage
+import ./rules/sitting { Sitting }
+import ./rules/turn { Turn }
 
 pub type Sound = shuffle | slide | munch | creak | victory | defeat
 
@@ -14,6 +16,15 @@ pub live is_on = @setting.value
 var audio: AudioContext? = none
 
 pub fn toggle() { @setting.set(not @is_on) }
+
+// The sound of the turn that led to `next`.
+pub fn of_turn(taken: Turn, next: Sitting) -> Sound {
+  if next.game.loser() is some(loser) {
+    return if next.is_person(loser.other()) { :victory } else { :defeat }
+  }
+
+  if taken.action is :eat(_) { :munch } else { :slide }
+}
 
 pub fn make(sound: Sound) {
   if not @is_on { return }

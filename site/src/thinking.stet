@@ -1,5 +1,6 @@
 // Runs the search in a worker if one can be had, so that the platform keeps swinging meanwhile.
 import worker
+import ./seeds
 
 const longest_download = 5s
 
@@ -15,6 +16,16 @@ pub fn run<R: Owned + Copy>(search: pure fn() -> R uses nothing) -> R {
   // The page does the search itself, and first draws and hears any presses.
   await sleep(50ms)
   search()
+}
+
+// The same, for a search that settles ties by a seed. A worker can't read the page's vars, so what
+// the search is about is passed in.
+pub fn about<T: Owned + Copy, R: Owned + Copy>(
+  subject: T,
+  search: pure fn(T, u32) -> R uses nothing,
+) -> R {
+  seed = seeds.fresh()
+  await run(() => search(subject, seed))
 }
 
 // An empty job times the download apart from the search, which may take as long as it needs. Every

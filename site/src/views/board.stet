@@ -1,9 +1,9 @@
 // The platform from above, on which the game is played.
 import ../art/climber { ClimberArt }
 import ../art/things { ThingArt }
+import ../choosing
 import ../current
 import ../look_back
-import ../play
 import ../rules/cargo { Climber, Thing, total_weight }
 import ../rules/grid { Square, all_squares }
 import ../shown
@@ -74,7 +74,7 @@ view ThingPiece(thing: Thing) {
     weight={thing.weight}
     is_gone={@is_eaten}
   >
-    <g class="thing" class.held={play.held == thing}><ThingArt thing={thing}/></g>
+    <g class="thing" class.held={choosing.held == thing}><ThingArt thing={thing}/></g>
   </Piece>
 }
 

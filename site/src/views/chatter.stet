@@ -1,5 +1,5 @@
 // What the climbers say, in a bubble in the side view.
-import ../play
+import ../choosing
 import ../rules/cargo { Climber, Thing }
 import ../shown
 
@@ -24,7 +24,7 @@ table on_sliding(thing: Thing) -> Str? {
 }
 
 pub fn remark() -> Remark? {
-  if play.lurching is not none {
+  if choosing.lurching is not none {
     return Remark { speaker: shown.game.mover.other(), text: "Back! Back! BACK!" }
   }
 
@@ -32,7 +32,7 @@ pub fn remark() -> Remark? {
     return Remark { speaker: loser, text: "I wasn't hungry anyway." }
   }
 
-  if play.shuffled is not none { return none }
+  if choosing.shuffled is not none { return none }
 
   step = try shown.sitting.steps.last()
   text = match step.turn.action {

@@ -1,5 +1,8 @@
 import test_tabs { BrowserTab, css, wait }
-import ../page_fixtures { draw_few_frames, is_in_sight, load, look_back_over, moment, open_look_back, open_phone, open_sitting, press_turn, wait_for_verdicts }
+import ../page_fixtures {
+  draw_few_frames, is_in_sight, load, look_back_over, moment, open_look_back, open_phone,
+  open_sitting, press_turn, wait_for_verdicts,
+}
 import ../rules/fixtures { blameless_loss, blunders, random_sitting }
 
 with test_tabs

@@ -1,6 +1,6 @@
 // A close-up of the patch, ruled in notches, with the room that's left on each side of the point.
+import ../choosing
 import ../current
-import ../play
 import ../rules/grid { Direction }
 import ../rules/patch { next_strap, strap_length, widest }
 import ../shown
@@ -62,8 +62,8 @@ view Ruling() {
 
 // Where the point would go, for the choice that's being considered.
 view Preview() {
-  if play.previewed is some(tried) {
-    (from, to) = (play.settled.balance(), tried.layout.balance())
+  if choosing.previewed is some(tried) {
+    (from, to) = (choosing.settled.balance(), tried.layout.balance())
     <g class="preview" class.unsafe={not tried.is_safe()}>
       <line x1={from.x} y1={from.y} x2={to.x} y2={to.y}/>
       <circle cx={to.x} cy={to.y} r="1.2"/>
@@ -73,7 +73,7 @@ view Preview() {
 
 view Room(edge: Direction) {
   // An unsafe shuffle is measured from the amber's edge, as it is in the words that refuse it.
-  live limits = play.lurching?.patch else shown.game.next_patch()
+  live limits = choosing.lurching?.patch else shown.game.next_patch()
   live notches = @limits.room(shown.balance, edge)
   live at = label_position(edge)
 

@@ -1,4 +1,5 @@
 // After a loss, everything that the loser could have tried, and what was wrong with it.
+import ../choosing
 import ../current
 import ../play
 import ../rules/attempt { Attempt }
@@ -38,8 +39,8 @@ view Try(tried: Attempt, label: Str) {
   <button
     class="plain"
     on.click={play.choose(tried)}
-    on.pointerenter={play.preview(tried)}
-    on.pointerleave={play.preview(none)}
+    on.pointerenter={choosing.preview(tried)}
+    on.pointerleave={choosing.preview(none)}
   >
     "{label} "
     <strong>{words.overshoot(tried)}</strong>

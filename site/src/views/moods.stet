@@ -1,6 +1,6 @@
 // How the climbers feel about the state of things.
 import ../art/climber { Mood }
-import ../play
+import ../choosing
 import ../rules/cargo { Climber }
 import ../shown
 
@@ -8,7 +8,7 @@ live least_room =
   shown.game.patch().room(shown.balance, shown.game.patch().tightest_edge(shown.balance))
 
 pub fn mood_of(climber: Climber) -> Mood {
-  if play.lurching is not none { return :alarmed }
+  if choosing.lurching is not none { return :alarmed }
   if shown.loser is some(loser) {
     return if loser == climber { :glum } else { :smug }
   }

@@ -1,6 +1,9 @@
 import json
 import test_tabs { BrowserTab, css, wait }
-import ../page_fixtures { click_each, counts, draw_few_frames, fill_logbook, headline, is_in_sight, leaning, moment, open_game, open_look_back, open_phone, press_turn, start_puzzle, take_turn, ticks }
+import ../page_fixtures {
+  click_each, counts, draw_few_frames, fill_logbook, headline, is_in_sight, leaning, moment,
+  open_game, open_look_back, open_phone, press_turn, start_puzzle, take_turn, ticks,
+}
 import ../rules/search
 import ../rules/sitting { Sitting }
 

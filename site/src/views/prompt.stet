@@ -1,6 +1,8 @@
 // Says whose turn it is, and what to do next.
 import icons { Icon }
+import ../choosing
 import ../current
+import ../hint
 import ../play
 import ../rules/cargo { Climber }
 import ../rules/rivals { Hint }
@@ -20,38 +22,45 @@ fn headline() -> Text {
 }
 
 fn result_for(winner: Climber) -> Text {
-  if not is_you(winner) { return "{words.name(current.sitting, winner)} wins breakfast" }
+  if not is_you(winner) {
+    return "{words.name(current.sitting, winner)} wins breakfast"
+  }
+
   if current.sitting.mode is :puzzle(_) {
-    return if current.sitting.is_conquered() { "Solved!" } else { "A win, but there's a quicker one" }
+    return if current.sitting.is_conquered() {
+      "Solved!"
+    } else {
+      "A win, but there's a quicker one"
+    }
   }
 
   "Breakfast is yours!"
 }
 
 fn advice() -> Text {
-  if play.refused is some(tried) {
+  if choosing.refused is some(tried) {
     return "Whoa! That would put the balance {words.overshoot(tried)}."
   }
 
   if current.is_over { return "{@mover} can't safely reach anything." }
   if not current.can_choose { return "Looking for a way to leave you stranded…" }
-  if play.hint is some(Hint { turn, win })
-      and (play.shuffled?.shuffle else turn.shuffle) == turn.shuffle {
+  if hint.given is some(Hint { turn, win })
+      and (choosing.shuffled?.shuffle else turn.shuffle) == turn.shuffle {
     promise = if win is none { "" } else { ", for {words.prospect(win)}" }
     return "Hint: shuffle {turn.shuffle.words}. {words.command(turn.action)}{promise}."
   }
 
-  if play.shuffled is none {
+  if choosing.shuffled is none {
     return "Shuffle one square. Keep the balance point in the safe patch."
   }
 
-  if play.reachable.is_empty() { return "Nothing is in reach from here. Shuffle back." }
-  if play.actions.all(tried => not tried.is_safe()) {
+  if choosing.reachable.is_empty() { return "Nothing is in reach from here. Shuffle back." }
+  if choosing.actions.all(tried => not tried.is_safe()) {
     return "Nothing can be done safely from here. Shuffle back."
   }
 
-  thing = play.held else return "Now pick something in reach, to eat or to slide."
-  if play.choices.all(tried => not tried.is_safe()) {
+  thing = choosing.held else return "Now pick something in reach, to eat or to slide."
+  if choosing.choices.all(tried => not tried.is_safe()) {
     return "There's nothing safe to do with the {thing.name}. Pick something else."
   }
 
@@ -68,16 +77,16 @@ pub view Prompt() {
   <section class="prompt panel {@featured.name}" class.finished={current.is_over}>
     <div role="status">
       <h2>{headline()}</h2>
-      <p class.refusal={play.refused is not none}>{advice()}</p>
+      <p class.refusal={choosing.refused is not none}>{advice()}</p>
     </div>
     <Onward/>
     if not current.is_over {
       <button
         class="ghost"
         aria-label="Hint"
-        aria-busy={play.ask_for_hint.running}
+        aria-busy={hint.ask.running}
         disabled={not current.can_choose}
-        on.click={play.ask_for_hint()}
+        on.click={hint.ask()}
       >
         <Icon name={icons.lightbulb}/><span class="wide-only">"Hint"</span>
       </button>

@@ -1,6 +1,8 @@
 // The buttons that lie over the board's squares.
 import icons { Icon }
+import ../choosing
 import ../current
+import ../hint
 import ../play
 import ../rules/attempt { Attempt }
 import ../rules/cargo { Thing }
@@ -10,18 +12,18 @@ import ../words
 pub view Targets() {
   <div
     class="targets {current.game.mover.name}"
-    class.lurching={play.lurching is not none}
+    class.lurching={choosing.lurching is not none}
     role="group"
     aria-label="Choices"
   >
-    for thing in play.reachable { <ThingTarget thing={thing}/> }
-    for tried in play.choices key words.choice(tried) { <ChoiceTarget tried={tried}/> }
-    if play.shuffled is not none and play.held is none {
+    for thing in choosing.reachable { <ThingTarget thing={thing}/> }
+    for tried in choosing.choices key words.choice(tried) { <ChoiceTarget tried={tried}/> }
+    if choosing.shuffled is not none and choosing.held is none {
       <SquareButton
         square={current.game.layout.seat(current.game.mover)}
         class="back"
         aria-label="Shuffle back"
-        on.click={play.clear_turn()}
+        on.click={choosing.clear()}
       >
         <span class="disc"><Icon name={icons.undo_2}/></span>
       </SquareButton>
@@ -30,24 +32,24 @@ pub view Targets() {
 }
 
 fn is_hinted(tried: Attempt) -> Bool {
-  hint = play.hint?.turn else return false
-  tried.shuffle == hint.shuffle and (tried.action is none or tried.action == hint.action)
+  hinted = hint.given?.turn else return false
+  tried.shuffle == hinted.shuffle and (tried.action is none or tried.action == hinted.action)
 }
 
 view ThingTarget(thing: Thing) {
-  live is_useful = play.actions.any(tried => tried.action?.thing() == thing and tried.is_safe())
+  live is_useful = choosing.actions.any(tried => tried.action?.thing() == thing and tried.is_safe())
 
   <SquareButton
-    square={play.settled.square(thing)}
+    square={choosing.settled.square(thing)}
     class="reachable"
     class.hinted={
-      play.held != thing
-        and play.actions.any(tried => is_hinted(tried) and tried.action?.thing() == thing)
+      choosing.held != thing
+        and choosing.actions.any(tried => is_hinted(tried) and tried.action?.thing() == thing)
     }
     class.useless={not @is_useful}
     aria-label="Reach for the {thing.name}"
-    aria-pressed={play.held == thing}
-    on.click={play.hold(thing)}
+    aria-pressed={choosing.held == thing}
+    on.click={choosing.hold(thing)}
   />
 }
 
@@ -72,10 +74,10 @@ view ChoiceTarget(tried: Attempt) {
     class.dead-end={@is_dead_end}
     aria-label="{words.choice(tried)}{@warning}"
     on.click={play.choose(tried)}
-    on.pointerenter={play.preview(tried)}
-    on.pointerleave={play.preview(none)}
-    on.focus={play.preview(tried)}
-    on.blur={play.preview(none)}
+    on.pointerenter={choosing.preview(tried)}
+    on.pointerleave={choosing.preview(none)}
+    on.focus={choosing.preview(tried)}
+    on.blur={choosing.preview(none)}
   >
     if tried.direction() is some(way) {
       <span class="disc to-{way.name}">

@@ -1,5 +1,7 @@
 import test_tabs { BrowserTab, css, wait }
-import ../page_fixtures { buttons_for, click_each, open_game, open_phone, open_position, start_puzzle }
+import ../page_fixtures {
+  buttons_for, click_each, open_game, open_phone, open_position, start_puzzle,
+}
 import ../rules/fixtures { random_game, winning_bite }
 import ../rules/grid { Direction }
 import ../rules/turn { Turn }

@@ -1,0 +1,20 @@
+// The hint that a person has asked for in the current position.
+import ./choosing
+import ./current
+import ./rules/rivals { Hint }
+import ./thinking
+
+pub var given: Hint? = none
+
+pub action ask() {
+  skip if running
+
+  choosing.clear()
+  @given = await thinking.about(current.game, (asked, seed) => rivals.hint(asked, seed))
+}
+
+// This also drops a hint that's still being worked out.
+pub fn forget() {
+  ask.stop()
+  @given = none
+}
