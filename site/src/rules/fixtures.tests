@@ -61,11 +61,21 @@ pub const winning_bite = Turn { shuffle: :left, action: :eat(:pancakes) }
 // This uses up that puzzle's one turn, and doesn't win.
 pub const wasted_turn = Turn { shuffle: :left, action: :slide(:pancakes, :left) }
 
+// Red wins that puzzle's game, but a turn too late.
+pub const late_win = [
+  wasted_turn,
+  Turn { shuffle: :left, action: :eat(:banana) },
+  Turn { shuffle: :drop, action: :eat(:pancakes) },
+]
+
 // "One more bite" with the climbers swapped, so that the winning bite is Blue's.
 pub fn blue_to_bite() -> Game {
   Game.from(drawn("...keud sl..... .....Bm ..b.p.. ..R....", red_ate: "c"), :blue, straps_out: 13)
     else panic("an unsafe position")
 }
+
+// From the opening of "Daily bread", this lets Blue win at once.
+pub const losing_turn = Turn { shuffle: :right, action: :slide(:loaf, :drop) }
 
 // Two friends play from the position of "Daily bread". Both blunder, and Blue wins.
 pub fn blunders() -> Sitting {

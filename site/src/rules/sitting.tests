@@ -1,10 +1,4 @@
-import ./fixtures { as_saved, blameless_loss, played, wasted_turn, winning_bite }
-
-const late_win = [
-  wasted_turn,
-  Turn { shuffle: :left, action: :eat(:banana) },
-  Turn { shuffle: :drop, action: :eat(:pancakes) },
-]
+import ./fixtures { as_saved, blameless_loss, late_win, played, winning_bite }
 
 fn load(mode: Mode, game: Game, steps: List<Step> = []) -> Sitting? {
   json.try_decode<Sitting>(as_saved(mode, game, steps: steps))

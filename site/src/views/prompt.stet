@@ -6,36 +6,29 @@ import ../hint
 import ../play
 import ../rules/cargo { Climber }
 import ../rules/rivals { Hint }
+import ../rules/standing
 import ../words
 
 live mover = words.name(current.sitting, current.game.mover)
+live stage = standing.of(current.sitting)
 
 fn is_you(climber: Climber) -> Bool { climber == :red and current.sitting.rival() is not none }
 
 fn headline() -> Text {
-  if current.loser is some(loser) { return result_for(loser.other()) }
-  if not is_you(current.game.mover) { return "{@mover}'s turn" }
-  :puzzle(puzzle) = current.sitting.mode else return "Your turn, in red"
-  left = current.sitting.turns_left(puzzle)
-  if left <= 0 { return "She got away. Play on?" }
-  "{puzzle.title}: win in {left.with_noun("turn", "turns")}"
+  if not current.is_over and not is_you(current.game.mover) { return "{@mover}'s turn" }
+
+  match @stage {
+    :game_on => "Your turn, in red"
+    :game_over(winner) => if is_you(winner) { "Breakfast is yours!" } else { win_for(winner) }
+    :puzzle_on(puzzle, left) => "{puzzle.title}: win in {left.with_noun("turn", "turns")}"
+    :out_of_turns => "She got away. Play on?"
+    :solved(_) => "Solved!"
+    :won_late => "A win, but there's a quicker one"
+    :puzzle_lost => win_for(:blue)
+  }
 }
 
-fn result_for(winner: Climber) -> Text {
-  if not is_you(winner) {
-    return "{words.name(current.sitting, winner)} wins breakfast"
-  }
-
-  if current.sitting.mode is :puzzle(_) {
-    return if current.sitting.is_conquered() {
-      "Solved!"
-    } else {
-      "A win, but there's a quicker one"
-    }
-  }
-
-  "Breakfast is yours!"
-}
+fn win_for(winner: Climber) -> Text { "{words.name(current.sitting, winner)} wins breakfast" }
 
 fn advice() -> Text {
   if choosing.refused is some(tried) {
@@ -80,7 +73,9 @@ pub view Prompt() {
       <p class.refusal={choosing.refused is not none}>{advice()}</p>
     </div>
     <Onward/>
-    if not current.is_over {
+    if current.is_over {
+      <button on.click={play.start_looking_back()}><Icon name={icons.history}/>"Look back"</button>
+    } else {
       <button
         class="ghost"
         aria-label="Hint"
@@ -91,9 +86,6 @@ pub view Prompt() {
         <Icon name={icons.lightbulb}/><span class="wide-only">"Hint"</span>
       </button>
     }
-    if current.is_over {
-      <button on.click={play.start_looking_back()}><Icon name={icons.history}/>"Look back"</button>
-    }
     // Undo comes last, so that no other button can take its place as the row changes.
     <button class="ghost" aria-label="Undo" disabled={not play.can_undo} on.click={play.undo()}>
       <Icon name={icons.undo_2}/><span class="wide-only">"Undo"</span>
@@ -103,17 +95,16 @@ pub view Prompt() {
 
 // The button that leads on from a finished game, or from a puzzle whose turns have run out.
 view Onward() {
-  if current.sitting.mode is :puzzle(puzzle) {
-    if not current.sitting.is_conquered() {
-      if current.is_over or current.sitting.turns_left(puzzle) <= 0 {
-        <button class="primary" on.click={play.play_again()}>"Try again"</button>
-      }
-    } else if puzzle.next() is some(next) {
+  match @stage {
+    :game_on | :puzzle_on(_, _) => {}
+    :game_over(_) => <button class="primary" on.click={play.play_again()}>"Play again"</button>
+    :out_of_turns | :won_late | :puzzle_lost => {
+      <button class="primary" on.click={play.play_again()}>"Try again"</button>
+    }
+    :solved(puzzle) => if puzzle.next() is some(next) {
       <button class="primary" on.click={play.start(:puzzle(next))}>"Next puzzle"</button>
     } else {
       <button class="primary" on.click={play.start(:versus(:ingrid))}>"Play Ingrid"</button>
     }
-  } else if current.is_over {
-    <button class="primary" on.click={play.play_again()}>"Play again"</button>
   }
 }

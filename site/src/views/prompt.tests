@@ -4,7 +4,7 @@ import ../page_fixtures {
   ask_for_hint, buttons_for, click_each, counts, draw_few_frames, follow_hint, leaning, load,
   open_game, open_position, open_puzzle, open_window, start_puzzle, take_turn, ticks,
 }
-import ../rules/fixtures { played, played_out, wasted_turn }
+import ../rules/fixtures { losing_turn, played, played_out, wasted_turn }
 import ../rules/game { Game }
 import ../rules/puzzles { Puzzle }
 import ../rules/rivals
@@ -75,9 +75,6 @@ fn stop_animation(tab: BrowserTab) {
 fn any_overlap(these: [BoundingBox], those: [BoundingBox]) -> Bool {
   these.any(a => those.any(b => a.overlaps(b)))
 }
-
-// From the opening of "Daily bread", this lets Blue win at once.
-const losing_turn = Turn { shuffle: :right, action: :slide(:loaf, :drop) }
 
 test "a winning reply puts neither Try again nor Play again where Undo was" {
   set_time_limit(120s)
