@@ -67,7 +67,11 @@ fn advice() -> Text {
 pub view Prompt() {
   live featured = current.loser?.other() else current.game.mover
 
-  <section class="prompt panel {@featured.name}" class.finished={current.is_over}>
+  <section
+    class="prompt panel {@featured.name}"
+    class.going-on={not current.is_over}
+    class.finished={current.is_over}
+  >
     <div role="status">
       <h2>{headline()}</h2>
       <p class.refusal={choosing.refused is not none}>{advice()}</p>
@@ -86,7 +90,7 @@ pub view Prompt() {
         <Icon name={icons.lightbulb}/><span class="wide-only">"Hint"</span>
       </button>
     }
-    // Undo comes last, so that no other button can take its place as the row changes.
+    // Undo comes last, so that no other button can take its place as the row changes (rule 22).
     <button class="ghost" aria-label="Undo" disabled={not play.can_undo} on.click={play.undo()}>
       <Icon name={icons.undo_2}/><span class="wide-only">"Undo"</span>
     </button>
