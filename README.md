@@ -101,7 +101,7 @@ Besides the limits above:
 - Rule 21. Page tests replace the save at twelve kinds of moment and compare the page with a fresh visit, and test/back.mjs presses Chromium's own Back.
 - Rules 22 and 24, at 18 widths from 320 to 1920 pixels, by mouse and by touch. A much wider font could still need another line, and move the board.
 - Rule 23. test/download.mjs asks for a reply, a hint and a verdict while the real download arrives, fails or hangs, and checks that a late one is used.
-- All that the page shows: the board, the close-up, the tilt, the rivals' looks, that a speech bubble keeps clear of the end-on picture, phones down to 320 pixels wide, what's in sight together at 375 by 667 and whether a try is acted out in sight, and also the keys and saving. On drawn games, the board's buttons are compared with the safe turns, and the list after a loss with a plain model of the rules. The side view exaggerates the tilt, and uses floating point. No rule reads it.
+- All that the page shows: the board, the close-up, the tilt, the rivals' looks, that a speech bubble keeps clear of the end-on picture, phones down to 320 pixels wide, what's in sight together at 375 by 667 and whether a try is acted out in sight, and also the keys and saving. On random games, the board's buttons are compared with the safe turns, and the list after a loss with a plain model of the rules. The side view exaggerates the tilt, and uses floating point. No rule reads it.
 
 No test checks how the sounds sound.
 

@@ -64,8 +64,8 @@ test "whatever it was doing, the page comes back as a fresh visit would show the
   set_time_limit(120s)
   moment = each(Moment.all)
   var rng = random.new(u32(Int(moment)))
-  drawn = random_sitting(u32(Int(moment)))
-  newer = each(blameless_loss().rewound(2), drawn.rewound(rng.below(drawn.steps.size)), drawn)
+  other = random_sitting(u32(Int(moment)))
+  newer = each(blameless_loss().rewound(2), other.rewound(rng.below(other.steps.size)), other)
   tab = open_at(moment)
   come_back_to(tab, newer)
   wait(3s)

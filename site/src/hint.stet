@@ -1,7 +1,7 @@
 // The hint that a person has asked for in the current position.
 import ./choosing
 import ./current
-import ./rules/rivals { Hint }
+import ./rules/hints { Hint }
 import ./thinking
 
 pub var given: Hint? = none
@@ -10,7 +10,7 @@ pub action ask() {
   skip if running
 
   choosing.clear()
-  @given = await thinking.about(current.game, (asked, seed) => rivals.hint(asked, seed))
+  @given = await thinking.about(current.game, (asked, seed) => hints.find(asked, seed))
 }
 
 // This also drops a hint that's still being worked out.

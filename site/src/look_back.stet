@@ -10,13 +10,13 @@ pub live reviewed = @review?.played
 pub live last = @reviewed?.steps.size else 0
 
 pub live is_working = @review?.is_complete() == false
-pub live opening = @review?.opening()
+pub live deciding_turn = @review?.deciding_turn()
 
-// A position is known by how many turns came before it. A person's choice outranks the opening,
-// which may be found later.
+// A position is known by how many turns came before it. A person's choice outranks the deciding
+// turn, which may be found later.
 var chosen: Size? = none
 
-pub live at = @chosen else match @opening {
+pub live at = @chosen else match @deciding_turn {
   some(:last_slip(turn) | :first_win(turn)) => turn
   some(:no_turns) | none => @last
 }

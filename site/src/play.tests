@@ -4,7 +4,7 @@ import ./page_fixtures {
   open_position, open_puzzle, slide_the_kettle, take_turn,
 }
 import ./rules/cargo { Thing }
-import ./rules/fixtures { blue_to_bite, drawn, winning_bite }
+import ./rules/fixtures { blue_to_bite, from_diagram, winning_bite }
 import ./rules/game { Game }
 import ./rules/puzzles { Puzzle }
 import ./rules/rivals { Rival }
@@ -205,7 +205,7 @@ test "each rival answers one position at their own strength" {
     (Rival.mabel, "slid the melon toward the drop"),
     (Rival.ingrid, "slid the melon right"),
   )
-  laid = drawn("...k..e ...R... ..u.... ...mB.. p.....s", red_ate: "lbd")
+  laid = from_diagram("...k..e ...R... ..u.... ...mB.. p.....s", red_ate: "lbd")
   position = Game.from(laid, :blue, straps_out: 9) else panic("an unsafe position")
   tab = open_position(position, mode: :versus(rival))
   draw_few_frames(tab)

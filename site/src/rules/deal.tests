@@ -1,4 +1,4 @@
-import ./fixtures { drawn, played, red_to_move }
+import ./fixtures { from_diagram, played, red_to_move }
 
 test "a seed gives one layout whoever starts, with nothing eaten" {
   (seed, pace) = (u32(each(0, 1, 2, 77, 4_000_000_000)), each(Pace.full, :quick))
@@ -35,8 +35,8 @@ test "a layout that Red wins at once is refused for a quick game, though it's fi
   game = red_to_move(rows, 12)
   expect game.layout.balance() == Point { x: 0, y: 0 } and game.safe_turns().size >= 12
   expect played(game, Turn { shuffle: :right, action: :eat(:melon) }).loser() == :blue
-  expect fair_opening(drawn(rows), :red, :quick) is none
-  expect fair_opening(drawn(rows), :red, :full) is not none
+  expect fair_opening(from_diagram(rows), :red, :quick) is none
+  expect fair_opening(from_diagram(rows), :red, :full) is not none
 }
 
 test "every first turn of a quick game leaves a reply" (seed: u32, first: Climber) {

@@ -8,12 +8,12 @@ import ./puzzles { Puzzle }
 import ./sitting { Mode, Sitting, Step }
 import ./turn { Turn }
 
-pub fn drawn(rows: Str, red_ate: Str = "") -> Layout {
+pub fn from_diagram(rows: Str, red_ate: Str = "") -> Layout {
   diagram.parse(rows, red_ate: red_ate) else panic("a bad diagram")
 }
 
 pub fn red_to_move(rows: Str, straps_out: Size, red_ate: Str = "") -> Game {
-  Game.from(drawn(rows, red_ate: red_ate), :red, straps_out: straps_out)
+  Game.from(from_diagram(rows, red_ate: red_ate), :red, straps_out: straps_out)
     else panic("an unsafe position")
 }
 
@@ -70,8 +70,11 @@ pub const late_win = [
 
 // "One more bite" with the climbers swapped, so that the winning bite is Blue's.
 pub fn blue_to_bite() -> Game {
-  Game.from(drawn("...keud sl..... .....Bm ..b.p.. ..R....", red_ate: "c"), :blue, straps_out: 13)
-    else panic("an unsafe position")
+  Game.from(
+    from_diagram("...keud sl..... .....Bm ..b.p.. ..R....", red_ate: "c"),
+    :blue,
+    straps_out: 13,
+  ) else panic("an unsafe position")
 }
 
 // From the opening of "Daily bread", this lets Blue win at once.

@@ -1,4 +1,4 @@
-import ./fixtures { drawn, red_to_move }
+import ./fixtures { from_diagram, red_to_move }
 import ./layout { Point }
 
 // Blue has eaten everything, and sits in the middle.
@@ -10,7 +10,7 @@ const only_cookware = """
   .......
   """
 
-expect drawn(only_cookware).balance() == Point { x: 12, y: -2 }
+expect from_diagram(only_cookware).balance() == Point { x: 12, y: -2 }
 
 test "a shuffle may land on the boundary, but not past it" {
   expect red_to_move(only_cookware, 6).patch().right == 18
@@ -44,16 +44,16 @@ test "a climber who can reach nothing has lost" {
 }
 
 test "a game can't start off balance, or with two on a square" {
-  expect Game.from(drawn(only_cookware), :red, straps_out: 17) is not none
-  expect Game.from(drawn(only_cookware), :red, straps_out: 18) is none
-  layout = drawn(only_cookware)
+  expect Game.from(from_diagram(only_cookware), :red, straps_out: 17) is not none
+  expect Game.from(from_diagram(only_cookware), :red, straps_out: 18) is none
+  layout = from_diagram(only_cookware)
   expect Game.from(Layout { ..layout, red: layout.blue }, :red) is none
   expect Game.from(layout.with_place(:saucepan, layout.place(:kettle)), :red) is none
   expect Game.from(layout.with_place(:saucepan, :lying(layout.red)), :red) is none
 }
 
 test "a game can't start with cookware inside a climber" {
-  layout = drawn("....... ....m.. ..sBRk. ...u...")
+  layout = from_diagram("....... ....m.. ..sBRk. ...u...")
   (thing, eater) = (each(Thing.kettle, :skillet, :saucepan, :melon), each(Climber.red, :blue))
   expect (Game.from(layout.with_place(thing, :inside(eater)), :red) is none) == (thing != :melon)
 }

@@ -1,5 +1,5 @@
 import ./fixtures { played }
-import ./rivals
+import ./hints
 import ./turn { Turn }
 
 // Whether this turn strands the other climber within `turns`, counting itself, whatever they do.
@@ -20,8 +20,8 @@ test "each puzzle takes just the turns that it says, and has one way to begin" {
 }
 
 fn do_hints_win(game: Game, turns: Int, seed: u32) -> Bool {
-  plan = rivals.hint(game, seed) else return false
-  next = played(game, plan.turn)
+  hint = hints.find(game, seed) else return false
+  next = played(game, hint.turn)
   next.safe_turns().all(reply => turns > 1 and do_hints_win(played(next, reply), turns - 1, seed))
 }
 

@@ -44,11 +44,11 @@ pub fn Review.advanced(self) -> Review {
   next
 }
 
-// Where looking back begins. A case holds the index of a turn.
-pub type Opening = last_slip(Size) | first_win(Size) | no_turns
+// The turn that decided the game, at which a look back begins. A case holds its index.
+pub type DecidingTurn = last_slip(Size) | first_win(Size) | no_turns
 
 // Returns none until enough turns have been judged to tell.
-pub fn Review.opening(self) -> Opening? {
+pub fn Review.deciding_turn(self) -> DecidingTurn? {
   spec turns = @played.steps.size
   claim if @is_complete() { result is not none }
   claim if result is some(:last_slip(at)) {
@@ -68,10 +68,10 @@ pub fn Review.opening(self) -> Opening? {
 
   proof if turns > 0 { the_last_turn_was_a_win(self) }
   loser = @played.game.mover
-  var opening = Opening.no_turns
+  var deciding = DecidingTurn.no_turns
   for at in reverse 0..@verdicts.size {
     invariant every later in at..turns { not @is_losers_slip(later) }
-    invariant match opening {
+    invariant match deciding {
       :last_slip(_) => false
       :first_win(first) => at <= first < turns
         and @is_winners_chance(first)
@@ -81,10 +81,10 @@ pub fn Review.opening(self) -> Opening? {
 
     found = try @verdicts[at]
     if found.from.mover == loser and found.is_slip { return :last_slip(at) }
-    if found.from.mover != loser and found.win is not none { opening = :first_win(at) }
+    if found.from.mover != loser and found.win is not none { deciding = :first_win(at) }
   }
 
-  opening
+  deciding
 }
 
 spec fn Review.is_losers_slip(self, at: Int) -> Bool {

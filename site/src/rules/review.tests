@@ -18,15 +18,15 @@ test "only a finished game can be reviewed" {
 }
 
 test "it opens at the loser's last slip, as soon as that's been judged" {
-  expect begun(blunders()).advanced().opening() is none
-  expect begun(blunders()).advanced().advanced().opening() == :last_slip(6)
-  expect completed(blunders()).opening() == :last_slip(6)
+  expect begun(blunders()).advanced().deciding_turn() is none
+  expect begun(blunders()).advanced().advanced().deciding_turn() == :last_slip(6)
+  expect completed(blunders()).deciding_turn() == :last_slip(6)
 }
 
 test "with no slip, it opens where the winner first had a win in sight" {
-  expect completed(blameless_loss()).opening() == :first_win(3)
+  expect completed(blameless_loss()).deciding_turn() == :first_win(3)
 }
 
 test "a game that was over before it began has no turn to open at" {
-  expect completed(played_out(:friends, blunders().game, [])).opening() == :no_turns
+  expect completed(played_out(:friends, blunders().game, [])).deciding_turn() == :no_turns
 }

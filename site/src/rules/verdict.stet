@@ -1,6 +1,6 @@
 // Who had a win in sight, and whether a turn threw something away.
 import ./game { Game }
-import ./rulebook { begins_win_in, gives_nothing_away, has_win_in, has_win_in_sight }
+import ./rulebook { begins_win_in, has_win_in, has_win_in_sight }
 import ./search { can_strand }
 import ./turn { Turn }
 
@@ -26,7 +26,7 @@ pub type Verdict {
     if @win is some(length) {
       begins_win_in(@from, turn, length)
     } else {
-      gives_nothing_away(@from, turn)
+      rulebook.gives_nothing_away(@from, turn)
     }
   }
 
@@ -37,10 +37,10 @@ pub fn judge(from: Game, played: Turn) -> Verdict {
 
   win = quickest_win(from)
   is_missed_win = win is some(length) and not begins_win(from, played, length)
-  escape = if is_watertight(from, played) {
+  escape = if gives_nothing_away(from, played) {
     none
   } else {
-    from.safe_turns().first_where(turn => is_watertight(from, turn))
+    from.safe_turns().first_where(turn => gives_nothing_away(from, turn))
   }
 
   proof if win is some(length) { a_win_gives_nothing_away(from, played, length) }
@@ -90,15 +90,15 @@ fn begins_win(game: Game, turn: Turn, length: WinLength) -> Bool {
 }
 
 // Whether this turn is safe, and leaves the other climber no win in sight.
-fn is_watertight(game: Game, turn: Turn) -> Bool {
-  claim result == gives_nothing_away(game, turn)
+fn gives_nothing_away(game: Game, turn: Turn) -> Bool {
+  claim result == rulebook.gives_nothing_away(game, turn)
 
   game.after(turn) is some(next) and quickest_win(next) is none
 }
 
 // So a slip from a won position is a missed win too, and the turn that wins mends both.
 proof fn a_win_gives_nothing_away(game: Game, turn: Turn, length: WinLength) {
-  claim if begins_win_in(game, turn, length) { gives_nothing_away(game, turn) }
+  claim if begins_win_in(game, turn, length) { rulebook.gives_nothing_away(game, turn) }
 
   if game.after(turn) is some(next) {
     // The other climber has no win in 1, in 2 or in 3.
@@ -130,7 +130,7 @@ pub proof fn a_better_turn_is_better(found: Verdict) {
   claim if found.better is some(turn) {
     rulebook.is_legal(found.from, turn)
       and turn != found.played
-      and gives_nothing_away(found.from, turn)
+      and rulebook.gives_nothing_away(found.from, turn)
       and not rulebook.is_missed_win(found.from, turn)
   }
 }

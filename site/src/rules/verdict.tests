@@ -36,7 +36,7 @@ fn can_plainly_win(game: Game, length: Int) -> Bool {
   length > 0 and game.safe_turns().any(turn => plainly_begins_win(game, turn, length))
 }
 
-test "the verdicts on a drawn game are those of a plain model" {
+test "the verdicts on a random game are those of a plain model" {
   set_time_limit(120s)
   for found in verdicts(random_sitting(u32(each(0..12)))) {
     (from, taken) = (found.from, found.played)

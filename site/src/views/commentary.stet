@@ -9,7 +9,7 @@ import ./badges { Badges }
 
 fn notice() -> Text? {
   if look_back.is_working { return "Working out the verdicts…" }
-  if look_back.opening is some(:last_slip(_)) { none } else { "Found no slip by the loser." }
+  if look_back.deciding_turn is some(:last_slip(_)) { none } else { "Found no slip by the loser." }
 }
 
 pub view Commentary() {

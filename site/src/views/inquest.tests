@@ -88,7 +88,7 @@ test "a kettle that's jammed in a corner is no way out" {
   expect tab.texts(css(".shuffle-wall p")) == ["What's in reach has no room to slide."]
 }
 
-test "at the end of a drawn game, the list is the one that's worked out by hand" {
+test "at the end of a random game, the list is the one that's worked out by hand" {
   set_time_limit(120s)
   lost = random_game(u32(each(0..30))).last() else panic("a game has positions")
   tab = open_position(lost)

@@ -5,7 +5,7 @@ import ../current
 import ../hint
 import ../play
 import ../rules/cargo { Climber }
-import ../rules/rivals { Hint }
+import ../rules/hints { Hint }
 import ../rules/standing
 import ../words
 

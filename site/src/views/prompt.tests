@@ -6,8 +6,8 @@ import ../page_fixtures {
 }
 import ../rules/fixtures { losing_turn, played, played_out, wasted_turn }
 import ../rules/game { Game }
+import ../rules/hints
 import ../rules/puzzles { Puzzle }
-import ../rules/rivals
 import ../rules/sitting { Mode, Sitting }
 import ../rules/turn { Turn }
 
@@ -94,7 +94,7 @@ test "a winning reply puts neither Try again nor Play again where Undo was" {
 // The turns that both climbers would take by the hints, to the end of the game.
 fn hinted_turns(take game: Game) -> List<Turn> {
   var turns = List<Turn>()
-  while rivals.hint(game, 0) is some(advised) {
+  while hints.find(game, 0) is some(advised) {
     turns.push(advised.turn)
     game = played(game, advised.turn)
   }

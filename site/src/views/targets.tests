@@ -39,7 +39,7 @@ fn offered_turns(tab: BrowserTab) -> List<Turn> {
 }
 
 // A climber whose only safe turn had no button could neither move nor lose.
-test "early and late in a drawn game, the board offers just the safe turns" {
+test "early and late in a random game, the board offers just the safe turns" {
   set_time_limit(120s)
   positions = random_game(u32(each(0..4)))
   position = positions[each(1, positions.size - 2)]
