@@ -7,6 +7,7 @@ import ./rules/attempt { Attempt }
 import ./rules/cargo { Climber }
 import ./rules/deal { Pace }
 import ./rules/sitting { Mode, Sitting }
+import ./rules/standing { is_conquered }
 import ./rules/turn { Turn }
 import ./seeds
 import ./sounds
@@ -31,7 +32,7 @@ pub fn choose(tried: Attempt) {
 
 pub fn finish_turn(taken: Turn, next: Sitting) {
   current.replace_with(next)
-  if next.is_conquered() { logbook.record(next) }
+  if is_conquered(next) { logbook.record(next) }
   sounds.make(sounds.of_turn(taken, next))
 }
 

@@ -1,6 +1,7 @@
 // A list of wins.
 import json { Json }
-import ./sitting { Mode, Sitting, is_real_win }
+import ./sitting { Mode, Sitting }
+import ./standing { is_conquered, is_real_win }
 
 // Other files can't write this field, so nothing gets in but by `record`.
 pub type Logbook { pub readonly conquered: List<Mode> = [] }
@@ -19,5 +20,5 @@ pub fn Logbook.record(edit self, played: Sitting) {
       == ((old @conquered).has(mode) or (mode == played.mode and is_real_win(played)))
   }
 
-  if played.is_conquered() and not @conquered.has(played.mode) { @conquered.push(played.mode) }
+  if is_conquered(played) and not @conquered.has(played.mode) { @conquered.push(played.mode) }
 }

@@ -224,30 +224,3 @@ pub fn Sitting.opening(self) -> Game { position_after(0, @steps, @game) }
 pub fn Sitting.last_turn(self, climber: Climber) -> Turn? {
   @steps.last_where(step => step.from.mover == climber)?.turn
 }
-
-// How many of a puzzle's turns Red has yet to take. The game goes on when they've run out.
-pub fn Sitting.turns_left(self, puzzle: Puzzle) -> Int {
-  puzzle.turns - @steps.count(step => step.from.mover == :red)
-}
-
-// Whether the rival has been beaten, or the puzzle solved.
-pub fn Sitting.is_conquered(self) -> Bool {
-  claim result == is_real_win(self)
-
-  if @game.loser() != :blue { return false }
-
-  match @mode {
-    :versus(_) => true
-    :friends => false
-    :puzzle(puzzle) => @turns_left(puzzle) >= 0
-  }
-}
-
-// The page's climber has no legal turn, and in a puzzle Red took no more turns than it allows.
-pub spec fn is_real_win(played: Sitting) -> Bool {
-  is_rivals_turn(played.mode, played.game)
-    and every turn: Turn { not rulebook.is_legal(played.game, turn) }
-    and if played.mode is :puzzle(puzzle) {
-      played.steps.count(step => step.from.mover == :red) <= puzzle.turns
-    }
-}

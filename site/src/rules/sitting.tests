@@ -12,14 +12,6 @@ fn after_each(mode: Mode, turns: [Turn]) -> Sitting {
   current
 }
 
-test "a puzzle is solved only by winning in time" {
-  expect after_each(:puzzle(:one_more_bite), [winning_bite]).is_conquered()
-  expect not after_each(:puzzle(:one_more_bite), []).is_conquered()
-  expect not after_each(:puzzle(:one_more_bite), late_win).is_conquered()
-  expect after_each(:versus(:doug), late_win).is_conquered()
-  expect not after_each(:friends, late_win).is_conquered()
-}
-
 test "a saved sitting loads only if its steps lead by legal turns to its position" {
   opening = Puzzle.one_more_bite.game()
   (step, ending) = (Step { from: opening, turn: winning_bite }, played(opening, winning_bite))

@@ -1,19 +1,18 @@
 import ./fixtures { blameless_loss, late_win, losing_turn, played_out, winning_bite }
 import ./search
 import ./sitting { Mode }
-import ./turn { Turn }
 
-// How things stand after these turns from the position of "One more bite".
-fn after(mode: Mode, turns: [Turn]) -> Standing {
-  of(played_out(mode, Puzzle.one_more_bite.game(), turns))
+// The sitting after these turns from the position of "One more bite".
+fn after(mode: Mode, turns: [Turn]) -> Sitting {
+  played_out(mode, Puzzle.one_more_bite.game(), turns)
 }
 
 test "a puzzle is solved in time, or runs out of turns and can still be won late" {
   mode = Mode.puzzle(:one_more_bite)
-  expect after(mode, []) == :puzzle_on(:one_more_bite, 1)
-  expect after(mode, [winning_bite]) == :solved(:one_more_bite)
-  expect after(mode, late_win[..each(1, 2)]) == :out_of_turns
-  expect after(mode, late_win) == :won_late
+  expect of(after(mode, [])) == :puzzle_on(:one_more_bite, 1)
+  expect of(after(mode, [winning_bite])) == :solved(:one_more_bite)
+  expect of(after(mode, late_win[..each(1, 2)])) == :out_of_turns
+  expect of(after(mode, late_win)) == :won_late
 }
 
 test "a puzzle can be lost with turns to spare" {
@@ -23,7 +22,15 @@ test "a puzzle can be lost with turns to spare" {
 }
 
 test "a dealt game has no limit on its turns" {
-  expect after(each(Mode.friends, :versus(:doug)), late_win[..2]) == :game_on
-  expect after(each(Mode.friends, :versus(:doug)), late_win) == :game_over(:red)
+  expect of(after(each(Mode.friends, :versus(:doug)), late_win[..2])) == :game_on
+  expect of(after(each(Mode.friends, :versus(:doug)), late_win)) == :game_over(:red)
   expect of(blameless_loss()) == :game_over(:blue)
+}
+
+test "a puzzle is solved only by winning in time" {
+  expect is_conquered(after(:puzzle(:one_more_bite), [winning_bite]))
+  expect not is_conquered(after(:puzzle(:one_more_bite), []))
+  expect not is_conquered(after(:puzzle(:one_more_bite), late_win))
+  expect is_conquered(after(:versus(:doug), late_win))
+  expect not is_conquered(after(:friends, late_win))
 }
