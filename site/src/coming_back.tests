@@ -77,7 +77,7 @@ test "an open New game comes back with the newer game's switches" {
   tab = open_sitting(random_sitting(0))
   tab.click("New game")
   (first, pace) = (each(Climber.all), each(Pace.all))
-  come_back_to(tab, Sitting(:friends, first, pace, 1))
+  come_back_to(tab, Sitting.dealt(:friends, first, pace, 1))
   expect tab.is_checked("Blue goes first") == (first == :blue)
   expect tab.is_checked("Quick breakfast") == (pace == :quick)
 }

@@ -7,7 +7,7 @@ import ./look_back
 import ./rules/sitting { Sitting }
 import ./seeds
 
-var first_sitting = Sitting(:versus(:doug), :red, :full, seeds.fresh())
+var first_sitting = Sitting.dealt(:versus(:doug), :red, :full, seeds.fresh())
 
 // Each tab has a game of its own, which outlasts a reload. A later visit in the tab may change it,
 // and the browser's Back then returns to this visit with all its vars. That's an outside change.

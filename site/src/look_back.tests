@@ -176,7 +176,7 @@ test "playing on is offered just before a person's turns, and the same rival ans
 }
 
 test "playing on in a solved puzzle keeps its tick" {
-  tab = open_position(Puzzle.one_more_bite.game(), mode: :puzzle(:one_more_bite))
+  tab = open_sitting(Sitting.of_puzzle(:one_more_bite))
   take_turn(tab, winning_bite)
   open_look_back(tab)
   expect tab.texts(css(".who, .turn-list .badge")) == ["1 You", "a win in 1"]

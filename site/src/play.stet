@@ -6,7 +6,8 @@ import ./look_back
 import ./rules/attempt { Attempt }
 import ./rules/cargo { Climber }
 import ./rules/deal { Pace }
-import ./rules/sitting { Mode, Sitting }
+import ./rules/puzzles { Puzzle }
+import ./rules/sitting { DealtMode, Sitting }
 import ./rules/standing { is_conquered }
 import ./rules/turn { Turn }
 import ./seeds
@@ -51,8 +52,10 @@ pub fn play_on() {
   if @resumable is some(earlier) { current.replace_with(earlier) }
 }
 
-pub fn start(mode: Mode, first: Climber = :red, pace: Pace = :full) {
-  current.replace_with(Sitting(mode, first, pace, seeds.fresh()))
+pub fn start_game(mode: DealtMode, first: Climber, pace: Pace) {
+  current.replace_with(Sitting.dealt(mode, first, pace, seeds.fresh()))
 }
+
+pub fn start_puzzle(puzzle: Puzzle) { current.replace_with(Sitting.of_puzzle(puzzle)) }
 
 pub fn play_again() { current.replace_with(current.sitting.again(seeds.fresh())) }

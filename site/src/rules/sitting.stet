@@ -13,6 +13,9 @@ import ./turn { Turn }
 pub type Mode = versus(Rival) | friends | puzzle(Puzzle)
 Mode is Json
 
+// Any game but a puzzle begins with a deal.
+pub type DealtMode = Mode where it is not :puzzle(_)
+
 pub data Step is Json { from: Game, turn: Turn }
 
 // Other files can't write these fields, and a saved sitting that breaks a claim isn't loaded.
@@ -33,15 +36,38 @@ fn position_after(turns: Size, steps: [Step], latest: Game) -> Game {
   if turns < steps.size { steps[turns].from } else { latest }
 }
 
-// A puzzle has a position of its own, and takes no notice of `first`, `pace` or `seed`.
-pub fn Sitting.new(mode: Mode, first: Climber, pace: Pace, seed: u32) -> Sitting {
-  claim result.mode == mode and result.steps.is_empty()
-  claim if mode is not :puzzle(_) { result.game == deal(seed, first, pace) }
-  claim result.pace() == if mode is :puzzle(_) { Pace.full } else { pace }
+// Starting a game
 
-  game = if mode is :puzzle(puzzle) { puzzle.game() } else { deal(seed, first, pace) }
-  Sitting { mode, game }
+pub fn Sitting.dealt(mode: DealtMode, first: Climber, pace: Pace, seed: u32) -> Sitting {
+  claim result.mode == mode and result.steps.is_empty()
+  claim result.game == deal(seed, first, pace)
+  claim result.pace() == pace
+
+  Sitting { mode, game: deal(seed, first, pace) }
 }
+
+pub fn Sitting.of_puzzle(puzzle: Puzzle) -> Sitting {
+  claim result.mode == :puzzle(puzzle) and result.steps.is_empty()
+  claim result.pace() == :full
+
+  Sitting { mode: :puzzle(puzzle), game: puzzle.game() }
+}
+
+// The same puzzle over again, or a new deal between the same climbers at the same pace.
+pub fn Sitting.again(self, seed: u32) -> Sitting {
+  claim result.mode == @mode and result.steps.is_empty()
+  claim if @mode is not :puzzle(_) { result.game == deal(seed, result.game.mover, @pace()) }
+  claim result.pace() == @pace()
+
+  // Whoever began this game begins the next, whoever has lost.
+  claim result.game.mover == if @steps.is_empty() { @game.mover } else { @steps[0].from.mover }
+
+  if @mode is :puzzle(puzzle) { return Sitting.of_puzzle(puzzle) }
+  Sitting.dealt(@mode, @opening().mover, @pace(), seed)
+}
+
+// The game's first position.
+pub fn Sitting.opening(self) -> Game { position_after(0, @steps, @game) }
 
 // The opening shows whether a game is quick, so nothing more has to be saved. A puzzle may begin
 // with as many straps out, but is never a quick game.
@@ -50,13 +76,7 @@ pub fn Sitting.pace(self) -> Pace {
   if is_quick { :quick } else { :full }
 }
 
-// A game keeps its pace through any turn, Undo or Play on from here. So a full game doesn't turn
-// quick when its twelfth strap goes out.
-pub proof fn the_pace_never_changes(played: Sitting, turn: Turn, at: Size) {
-  claim if played.after(turn) is some(next) { next.pace() == played.pace() }
-  claim if played.undone() is some(earlier) { earlier.pace() == played.pace() }
-  claim if played.resumed(at) is some(earlier) { earlier.pace() == played.pace() }
-}
+// Who plays which climber
 
 // Who the page plays as. It's always Blue.
 pub fn Sitting.rival(self) -> Rival? {
@@ -67,12 +87,14 @@ pub fn Sitting.rival(self) -> Rival? {
   }
 }
 
-// The same, for claims: Blue is the page's, unless two friends are playing.
+pub fn Sitting.is_person(self, climber: Climber) -> Bool { climber == :red or @rival() is none }
+
+// For claims: Blue is the page's, unless two friends are playing.
 pub spec fn is_rivals_turn(mode: Mode, game: Game) -> Bool {
   game.mover == :blue and mode != :friends
 }
 
-pub fn Sitting.is_person(self, climber: Climber) -> Bool { climber == :red or @rival() is none }
+// Taking a turn
 
 // A safe shuffle that's waiting for its action. Only this file can make one.
 pub type HalfTurn { pub readonly tried: Attempt }
@@ -108,6 +130,30 @@ pub fn Sitting.after_rivals_turn(self, plan: Plan) -> Sitting? {
   @after(plan.turn)
 }
 
+fn Sitting.shuffle(self, direction: Direction) -> HalfTurn? {
+  claim result?.tried.layout == @game.shuffled(direction)
+
+  tried = try attempt.of_shuffle(@game, direction)
+  if tried.is_safe() { HalfTurn { tried } } else { none }
+}
+
+fn Sitting.after(self, turn: Turn) -> Sitting? {
+  claim (result is not none) == rulebook.is_legal(@game, turn)
+  claim if result is some(next) {
+    next.mode == @mode
+      and next.steps == @steps + [Step { from: @game, turn }]
+      and rulebook.is_outcome(@game, turn, next.game)
+  }
+
+  Sitting { ..self, game: try @game.after(turn), steps: @steps + [Step { from: @game, turn }] }
+}
+
+pub fn Sitting.last_turn(self, climber: Climber) -> Turn? {
+  @steps.last_where(step => step.from.mover == climber)?.turn
+}
+
+// The rival's plan
+
 pub fn Sitting.rivals_plan(self, seed: u32) -> Plan? {
   claim if is_rivals_turn(@mode, @game) and @game.loser() is none {
     result is some(plan) and @suits(plan)
@@ -130,23 +176,7 @@ spec fn foresight(mode: Mode) -> Int {
   }
 }
 
-fn Sitting.shuffle(self, direction: Direction) -> HalfTurn? {
-  claim result?.tried.layout == @game.shuffled(direction)
-
-  tried = try attempt.of_shuffle(@game, direction)
-  if tried.is_safe() { HalfTurn { tried } } else { none }
-}
-
-fn Sitting.after(self, turn: Turn) -> Sitting? {
-  claim (result is not none) == rulebook.is_legal(@game, turn)
-  claim if result is some(next) {
-    next.mode == @mode
-      and next.steps == @steps + [Step { from: @game, turn }]
-      and rulebook.is_outcome(@game, turn, next.game)
-  }
-
-  Sitting { ..self, game: try @game.after(turn), steps: @steps + [Step { from: @game, turn }] }
-}
+// Going back
 
 // The sitting as it was when only so many turns had been taken.
 pub fn Sitting.rewound(self, turns: Size) -> Sitting {
@@ -165,15 +195,6 @@ pub fn Sitting.resumed(self, at: Size) -> Sitting? {
 
   step = try @steps.get(at)
   if @is_person(step.from.mover) { @rewound(at) } else { none }
-}
-
-// Rewinding to a turn gives back the very sitting that it was taken in, and no later turn changes
-// that.
-pub proof fn rewinding_restores(before: Sitting, turn: Turn, earlier: Size) {
-  claim if before.after(turn) is some(next) {
-    next.rewound(before.steps.size) == before
-      and if earlier <= before.steps.size { next.rewound(earlier) == before.rewound(earlier) }
-  }
 }
 
 // Goes back to before the last turn that a person took, if there was one.
@@ -197,6 +218,25 @@ pub fn Sitting.undone(self) -> Sitting? {
   @rewound(at)
 }
 
+// Proofs about several of those together
+
+// A game keeps its pace through any turn, Undo or Play on from here. So a full game doesn't turn
+// quick when its twelfth strap goes out.
+pub proof fn the_pace_never_changes(played: Sitting, turn: Turn, at: Size) {
+  claim if played.after(turn) is some(next) { next.pace() == played.pace() }
+  claim if played.undone() is some(earlier) { earlier.pace() == played.pace() }
+  claim if played.resumed(at) is some(earlier) { earlier.pace() == played.pace() }
+}
+
+// Rewinding to a turn gives back the very sitting that it was taken in, and no later turn changes
+// that.
+pub proof fn rewinding_restores(before: Sitting, turn: Turn, earlier: Size) {
+  claim if before.after(turn) is some(next) {
+    next.rewound(before.steps.size) == before
+      and if earlier <= before.steps.size { next.rewound(earlier) == before.rewound(earlier) }
+  }
+}
+
 // Undo gives back the very sitting that a person took their turn in, with or without a reply.
 pub proof fn undo_restores(before: Sitting, turn: Turn, reply: Turn) {
   claim if not is_rivals_turn(before.mode, before.game) and before.after(turn) is some(next) {
@@ -205,22 +245,4 @@ pub proof fn undo_restores(before: Sitting, turn: Turn, reply: Turn) {
         answered.undone() == before
       }
   }
-}
-
-// The same puzzle over again, or a new deal between the same climbers at the same pace.
-pub fn Sitting.again(self, seed: u32) -> Sitting {
-  claim result.mode == @mode and result.steps.is_empty()
-  claim if @mode is not :puzzle(_) { result.game == deal(seed, result.game.mover, @pace()) }
-  claim result.pace() == @pace()
-
-  // Whoever began this game begins the next, whoever has lost.
-  claim result.game.mover == if @steps.is_empty() { @game.mover } else { @steps[0].from.mover }
-
-  Sitting(@mode, @opening().mover, @pace(), seed)
-}
-
-pub fn Sitting.opening(self) -> Game { position_after(0, @steps, @game) }
-
-pub fn Sitting.last_turn(self, climber: Climber) -> Turn? {
-  @steps.last_where(step => step.from.mover == climber)?.turn
 }

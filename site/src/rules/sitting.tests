@@ -43,7 +43,7 @@ test "a game can be resumed only before a person's turn" {
 
 test "a game keeps its pace at every turn, through a save and into the next deal" {
   (pace, straps_out) = each((Pace.full, 0), (Pace.quick, 12))
-  var current = Sitting(each(Mode.friends, :versus(:doug)), each(Climber.red, :blue), pace, 0)
+  var current = Sitting.dealt(each(Mode.friends, :versus(:doug)), each(Climber.red, :blue), pace, 0)
   loop {
     expect current.pace() == pace
     expect json.decode<Sitting>(json.encode(current)).pace() == pace
@@ -58,7 +58,7 @@ test "a game keeps its pace at every turn, through a save and into the next deal
 test "no puzzle is quick, even one that begins with twelve straps out" {
   expect Puzzle.frying_pan.game().straps_out == 12
   for puzzle in Puzzle.all {
-    started = Sitting(:puzzle(puzzle), :red, each(Pace.full, :quick), 0)
+    started = Sitting.of_puzzle(puzzle)
     expect started.game == puzzle.game() and started.pace() == :full
   }
 }

@@ -6,7 +6,7 @@ import ../logbook
 import ../play
 import ../rules/cargo { Climber }
 import ../rules/rivals { Rival }
-import ../rules/sitting { Mode }
+import ../rules/sitting { DealtMode }
 
 table portrait_mood(rival: Rival) -> Mood {
   :doug   => :queasy
@@ -18,8 +18,8 @@ pub view NewGame(on.close) {
   var does_blue_start = current.sitting.opening().mover == :blue
   var is_quick = current.sitting.pace() == :quick
 
-  fn start(mode: Mode) {
-    play.start(
+  fn start(mode: DealtMode) {
+    play.start_game(
       mode,
       if @does_blue_start { :blue } else { :red },
       if @is_quick { :quick } else { :full },

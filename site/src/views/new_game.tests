@@ -5,7 +5,7 @@ import ../page_fixtures {
   open_game, open_look_back, open_phone, press_turn, start_puzzle, take_turn, ticks,
 }
 import ../rules/search
-import ../rules/sitting { Sitting }
+import ../rules/sitting { Mode, Sitting }
 
 with test_tabs
 

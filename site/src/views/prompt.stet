@@ -106,9 +106,11 @@ view Onward() {
       <button class="primary" on.click={play.play_again()}>"Try again"</button>
     }
     :solved(puzzle) => if puzzle.next() is some(next) {
-      <button class="primary" on.click={play.start(:puzzle(next))}>"Next puzzle"</button>
+      <button class="primary" on.click={play.start_puzzle(next)}>"Next puzzle"</button>
     } else {
-      <button class="primary" on.click={play.start(:versus(:ingrid))}>"Play Ingrid"</button>
+      <button class="primary" on.click={play.start_game(:versus(:ingrid), :red, :full)}>
+        "Play Ingrid"
+      </button>
     }
   }
 }

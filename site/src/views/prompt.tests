@@ -156,7 +156,7 @@ test "the board stays put when a puzzle's turns run out" {
   width = each(960, 1000, 320, 340)
   tab = open_window(width, 800, is_touch: width < 400)
   stop_animation(tab)
-  load(tab, played_out(:puzzle(:one_more_bite), Puzzle.one_more_bite.game(), []))
+  load(tab, Sitting.of_puzzle(:one_more_bite))
   presses = buttons_for(wasted_turn)
   click_each(tab, presses[..2])
   top = board_top(tab)
@@ -171,7 +171,7 @@ test "at each width the board has one place, for as long as any game or puzzle g
   set_time_limit(120s)
   tab = open_window(1920, 1080, is_touch: each(false, true))
   stop_animation(tab)
-  openings = Puzzle.all.map(puzzle => played_out(:puzzle(puzzle), puzzle.game(), []))
+  openings = Puzzle.all.map(puzzle => Sitting.of_puzzle(puzzle))
   var tops = Map<Int, F64>(), moved_at = Set<Int>()
   for stage in stages().filter(it => it.game.loser() is none) + openings {
     load(tab, stage)

@@ -6,7 +6,7 @@ import ../rules/puzzles { Puzzle }
 
 pub view PuzzleList(on.close) {
   fn start(puzzle: Puzzle) {
-    play.start(:puzzle(puzzle))
+    play.start_puzzle(puzzle)
     on.close()
   }
 
