@@ -1,8 +1,8 @@
 import json
 import test_tabs { BrowserTab, css, wait }
 import ./page_fixtures {
-  click_each, counts, headline, look_back_over, moment, open_look_back, open_position, open_sitting,
-  press_each, press_turn, take_turn, ticks,
+  click_each, counts, headline, look_back_over, moment, open_look_back, open_sitting, press_each,
+  press_turn, take_turn, ticks,
 }
 import ./rules/fixtures { blameless_loss, blunders, played_out, winning_bite }
 import ./rules/puzzles { Puzzle }
