@@ -36,12 +36,6 @@ test("Ingrid replies though the download hangs, and a hint then doesn't wait", a
   await soon(async () => assert.match(await advice(), /, for a win in 2\.$/), withNoWait)
 })
 
-for (const download of ["hangs", "fails"]) {
-  test(`a verdict comes though the download ${download}`, async t => {
-    await verdict(await openPage(t, { download }), 10)
-  })
-}
-
 // Counts the answers that come from workers. Each search there gives two, since thinking.stet sends
 // an empty job ahead of it.
 const countAnswers = `

@@ -46,18 +46,6 @@ test "muting is remembered" with test_tabs {
   expect tab.is_visible("Unmute")
 }
 
-test "it fits a small screen, and the board stays put as the advice changes" with test_tabs {
-  set_time_limit(120s)
-  tab = open_game(leaning, 6)
-  tab.resize(each(360, 800), 900)
-  board = tab.bounding_box(css(".board"))
-  for label in ["Shuffle right", "Reach for the saucepan", "Slide the saucepan right (unsafe)"] {
-    tab.click(label)
-    expect tab.bounding_box(css(".board")) == board
-    expect not tab.overflows_horizontally(css("html"))
-  }
-}
-
 test "on a phone, Mute is on the screen and a puzzle's tick is inside its tile" with test_tabs {
   set_time_limit(120s)
   tab = open_phone(360)

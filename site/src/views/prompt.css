@@ -1,6 +1,6 @@
 /* The prompt has one layout while a game goes on, and another once it's finished. They keep two of
-   README.md's rules, which prompt.tests measures: Undo's place is its own (rule 22), and the board
-   stays put while a game goes on (rule 24). */
+   README.md's rules, which prompt_layout.tests measures: Undo's place is its own (rule 22), and
+   the board stays put while a game goes on (rule 24). */
 
 /* Rule 24: the least height has room for a row of buttons and two lines of advice. */
 .prompt {

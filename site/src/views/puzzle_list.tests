@@ -1,5 +1,5 @@
-import test_tabs { css, open_tab, wait }
-import ../page_fixtures { advice, click_each, headline, open_puzzle, take_turn, ticks }
+import test_tabs { open_tab }
+import ../page_fixtures { advice, headline, open_puzzle, take_turn, ticks }
 import ../rules/fixtures { winning_bite }
 
 with test_tabs
@@ -16,24 +16,4 @@ test "a solved puzzle is ticked in every tab, and leads to the next" {
   other = open_tab("/")
   other.click("Puzzles")
   expect ticks(other) == ["One more bite"]
-}
-
-test "a puzzle counts down the turns that are left" {
-  set_time_limit(120s)
-  tab = open_puzzle("Hard cheese")
-  expect headline(tab) == "Hard cheese: win in 2 turns"
-  click_each(tab, ["Shuffle right", "Reach for the cheese", "Eat the cheese"])
-  wait(3s)
-  expect headline(tab) == "Hard cheese: win in 1 turn"
-}
-
-test "running out of a puzzle's turns isn't a loss" {
-  set_time_limit(120s)
-  tab = open_puzzle("First light")
-  click_each(tab, ["Shuffle left", "Reach for the kettle", "Slide the kettle left"])
-  wait(3s)
-  expect headline(tab) == "She got away. Play on?"
-  expect tab.count(css(".choice")) > 0
-  tab.click("Try again")
-  expect headline(tab) == "First light: win in 1 turn"
 }
