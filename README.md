@@ -1,60 +1,76 @@
 # Breakfast on the Cliff
 
-A balancing game for two hungry climbers on a hanging platform, drawn in HTML and SVG. Shift the balance until the other climber can't safely reach anything. Play one of three rivals or a friend at the same screen, in a full game or a quick one, or try nine puzzles.
+Breakfast on the Cliff is a balancing game for two, played on a web page. Two hungry climbers, Red and Blue, share a platform that hangs from a cliff, with the rock *wall* on one side and the *drop* on the other. Ten things lie around them: a kettle, two pans and seven kinds of food.
 
-Press an arrow on the board to shuffle. Then press something in reach, and eat it or slide it. A close-up counts the room that's left, and a side view swings with every tilt. After a loss, the page lists all that the loser could have tried, and acts out any of it. **Look back** steps through a finished game, marks the turns that threw something away, shows better ones and lets you play on from before them. **Rules** lists the keys. A tab keeps its game through a reload, and the browser remembers whom you've beaten and what you've solved.
+The climbers and the things all balance at one point, which has to stay inside a marked *safe patch*. On your turn you *shuffle* one square, and then eat or slide something within reach. Both of those move the balance point.
 
-It's written in Stet, whose pages are experimental. It has been tried only in Chromium.
+The platform hangs by four *straps*. One is let out after each turn, which takes a strip off one side of the patch. The strip that goes next is drawn in *amber*, and the part that will be left is *green*. A climber who has no safe turn is *stranded*, and loses. So you win by shifting the balance until the other climber can't safely reach anything.
 
-    stet run --watch    # serves it at http://127.0.0.1:8080
-    stet prove          # proves its claims
-    stet test           # runs its tests, some of them in Chromium
-    stet test --scripts # also runs those in test/, which drive the built site
-    stet release        # writes the site to site/dist
+## Starting it
+
+You need the Stet toolchain, and node 22.15 or later. Stet's pages are experimental, and this one has been tried only in Chromium. Run this in the project's folder:
+
+    stet run --watch
+
+Then solve a puzzle:
+
+1. Open http://127.0.0.1:8080. Press **Puzzles**, and then **One more bite**. The page says "One more bite: win in 1 turn".
+2. You are Red. Press the arrow to Red's left, to shuffle there.
+3. Press the pancakes, and then **Eat**. The page says "Solved!" and "Iron Ingrid can't safely reach anything."
+
+## Playing it
+
+Every turn goes like that one. Press an arrow on the board to shuffle, press something in reach, and then eat it or press an arrow to slide it. A close-up counts the room that's left on each side of the balance point, and a side view swings with every tilt. **Hint** suggests a turn, **Undo** takes one back, and **Rules** lists the keys.
+
+**New game** lets you play a friend at the same screen, or one of three *rivals*, whom the page plays. A game can be full or quick. **Puzzles** has nine positions to win in a set number of turns.
+
+After a loss, the page lists all that the loser could have tried, and acts out any of it. **Look back** steps through the finished game, marks the turns that threw something away, shows better ones and lets you play on from before them.
+
+A tab keeps its game through a reload. The browser also keeps a *logbook*, with a tick for each rival that you've beaten and each puzzle that you've solved.
 
 ## The rules
 
-The brief leaves three things open, and the owner has settled them:
+SPEC.md is the owner's brief, and these rules fill it out.
 
-- **Is the balance checked halfway through a turn?** Yes. A safe action doesn't excuse an unsafe shuffle.
-- **What if a strap would leave the point outside?** It can't. The strip that goes next is marked in amber, and a turn has to end on the green that will be left.
-- **Where does eaten food go?** Its weight joins the eater's, so the load always weighs 40.
+### The platform
 
-The rest:
+1. The platform has 7 by 5 squares. A climber weighs 6 before breakfast, and each thing weighs from 1 to 5. The weight of eaten food joins the eater's, so the load always weighs 40.
+2. The balance point is measured in *notches*, 40 to a square, so it's always a whole number. A point on the patch's boundary is safe.
+3. In a full game, the patch starts 24 notches to the left and right, and 18 toward the wall and the drop. After each turn a strap brings one edge in by 3, in that order, and an edge stops at the middle.
 
-1. The platform has 7 by 5 squares. A climber weighs 6 before breakfast, and each thing from 1 to 5.
-2. A turn is a shuffle and then an action, with no passing. A shuffle or a slide goes one square along a row or a column, to a free square. Reach is the eight squares around a climber.
-3. The balance point is measured in *notches*, 40 to a square, so it's always a whole number. A point on the patch's boundary is safe.
-4. In a full game, the patch starts 24 notches to the left and right, and 18 toward the wall and the drop. After each turn one edge comes in by 3, in that order, and stops at the middle.
-5. A climber loses only when they have no safe turn. An unsafe try is acted out and taken back. A puzzle whose turns have run out isn't solved, but its game goes on.
-6. Only food can be eaten, and not the kettle, the skillet or the saucepan.
-7. A new game starts dead level with nothing eaten, and either climber would have at least 12 safe turns. Play again gives the first turn to whoever began.
-8. A rival plays Blue. Dozy Doug sees one turn ahead, Steady Mabel three and Iron Ingrid five, counting both climbers' turns. Ingrid plays the puzzles, and a hint sees as far as she does.
-9. Undo takes back a shuffle that's waiting for its action, or else a person's last turn and any reply from the rival.
-10. The logbook ticks a rival who has been stranded, and a puzzle that was won within its turns. Hints, Undo and Play on from here don't forfeit a tick.
-11. Starting a game or a puzzle doesn't ask first. It replaces the game on the page, and Undo can't bring that back.
+### A turn
 
-Looking back:
+4. A turn is a shuffle and then an action, with no passing. The action is to eat or slide something in *reach*, which is the eight squares around the climber. A shuffle or a slide goes one square along a row or a column, to a free square. Only food can be eaten, and not the kettle, the skillet or the saucepan.
+5. A turn is *safe* if the balance point is on the green or the amber after the shuffle, and on the green after the action. So a safe action doesn't excuse an unsafe shuffle, and a strap never leaves the point outside the patch. An unsafe try is acted out and taken back.
+6. A climber loses only when they have no safe turn.
 
-12. A game or a puzzle offers Look back once a climber is stranded. It lists the turns, and shows the position before any of them, or the final one. Meanwhile nobody moves, there's no Undo or Hint, and the game, its save and the logbook stay as they are. Done, Escape, a reload or another game ends it.
-13. The climber to move has *a win in N* if they can strand the other within N of their own turns, whatever the other does. N is the least such number, and at most 3. Otherwise they have *no win in sight*. A hint names the win that it begins.
-14. A turn is a *missed win* if its mover had a win in N and it doesn't begin one, even if it wins more slowly. It's a *slip* if it leaves the other climber a win in sight, and some safe turn wouldn't have. It can be both.
-15. A marked turn comes with a better one, which is always the same. That begins the win in N if there was one, and otherwise leaves the other climber no win in sight.
-16. Look back opens at the loser's last slip. If there's none, it says so, and opens where the winner first had a win in sight. Until it knows where that is, it shows the final position, and it never leaves a position that a person has chosen.
-17. Play on from here is offered before each turn that a person took. It drops that turn and all later ones, and the same game goes on. Undo still reaches the earlier turns.
+### Starting a game
 
-A quick breakfast:
+7. A new game is *dealt* dead level with nothing eaten, and either climber would have at least 12 safe turns.
+8. A *quick game* begins with twelve straps out, so its patch starts 15 notches to the left and right and 9 toward the wall and the drop, and the left strap goes next. No quick game is dealt that its very first turn could win. Every other rule is the same, so rule 7's dozen turns are safe on that smaller patch, and a win earns the same tick. Its turns are numbered from 1, and Undo and Look back stop at its own first position.
+9. Play again gives the first turn to whoever began, and deals a quick game after a quick one and a full game after a full one. New game opens with **Quick breakfast** on just when the game on the page is quick. A puzzle is never quick. A tab's first game is a full one, and so is Play Ingrid, which follows the last puzzle.
+10. Starting a game or a puzzle doesn't ask first. It replaces the game on the page, and Undo can't bring that back.
 
-18. A *quick game* begins with twelve straps out, so its patch starts 15 notches to the left and right and 9 toward the wall and the drop, and the left strap goes next. Every other rule is the same, so rule 7's dozen turns are safe on that smaller patch, and a win earns the same tick. Its turns are numbered from 1, and Undo and Look back stop at its own opening.
-19. No quick game is dealt that its very first turn could win.
-20. Play again deals a quick game after a quick one, and a full game after a full one. New game opens with **Quick breakfast** on just when the game on the page is quick. A puzzle is never quick, and a tab's first game and Play Ingrid, after the last puzzle, are full games.
+### Rivals, hints and ticks
 
-The page:
+11. The climber to move has *a win in N* if they can strand the other within N of their own turns, whatever the other does. N is the least such number, and at most 3. Otherwise they have *no win in sight*.
+12. A rival plays Blue. Dozy Doug sees one turn ahead, Steady Mabel three and Iron Ingrid five, counting both climbers' turns. Ingrid plays the puzzles. A hint sees as far as she does, and names the win that it begins.
+13. The logbook ticks a rival who has been stranded, and a puzzle that was won within its turns. A puzzle whose turns have run out isn't solved, but its game goes on. Hints, Undo and Play on from here don't forfeit a tick.
 
-21. A tab has one game, and all that the page shows belongs to it. If the browser's Back returns to an earlier visit and the game has changed since, the page shows the newer game, with no look back, shuffle, hint or warning from before. If it hasn't changed, everything is as it was left.
-22. As a game goes on or ends, no other button takes any part of Undo's place, at any window size. So a press that comes after a rival's reply undoes the turn or does nothing.
-23. The search is downloaded when it's first needed. If that fails, or hasn't arrived in five seconds, the page does the same search itself, and may pause while it does. Later replies, hints and verdicts don't wait for the download, though they use it if it arrives after all.
-24. The top of the board stays in one place for as long as a game or a puzzle goes on, at any width from 320 pixels up.
+### Undoing and looking back
+
+14. Undo takes back a shuffle that's waiting for its action, or else a person's last turn and any reply from the rival.
+15. A game or a puzzle offers Look back once a climber is stranded. It lists the turns, and shows the position before any of them, or the final one. Meanwhile nobody moves, there's no Undo or Hint, and the game, its save and the logbook stay as they are. Done, Escape, a reload or another game ends it.
+16. Each turn gets a *verdict*, which says what win its mover had in sight, and may mark the turn. It's a *missed win* if its mover had a win in N and it doesn't begin one, even if it wins more slowly. It's a *slip* if it leaves the other climber a win in sight, and some safe turn wouldn't have. It can be both. A marked turn comes with a better one, which is always the same. That begins the win in N if there was one, and otherwise leaves the other climber no win in sight.
+17. Look back opens at the loser's last slip. If there's none, it says so, and opens where the winner first had a win in sight. Until it knows where that is, it shows the final position, and it never leaves a position that a person has chosen.
+18. Play on from here is offered before each turn that a person took. It drops that turn and all later ones, and the same game goes on. Undo still reaches the earlier turns.
+
+### The page
+
+19. A tab has one game, and all that the page shows belongs to it. If the browser's Back returns to an earlier visit and the game has changed since, the page shows the newer game, with no look back, shuffle, hint or warning from before. If it hasn't changed, everything is as it was left.
+20. As a game goes on or ends, no other button takes any part of Undo's place, at any window size. So a press that comes after a rival's reply undoes the turn or does nothing.
+21. The top of the board stays in one place for as long as a game or a puzzle goes on, at any width from 320 pixels up.
+22. Replies, hints and verdicts come from a *search* through the turns ahead, which is downloaded when it's first needed. If that fails, or hasn't arrived in five seconds, the page does the same search itself, and may pause while it does. Later replies, hints and verdicts don't wait for the download, though they use it if it arrives after all.
 
 ## What's proved
 
@@ -68,24 +84,24 @@ Two limits hold for every row below:
 | What's proved | Where the proof stops |
 |-|-|
 | The balance point is where the turning forces of both climbers and all ten things cancel exactly. A shuffle moves it by the climber's weight, and a slide by the thing's. | Which thing has which weight is only tested. |
-| The patch has the sizes in rule 4, and the straps go in that order. It never widens, and no game has more than 30 turns. | |
+| The patch has the sizes in rule 3, and the straps go in that order. It never widens, and no game has more than 30 turns. | |
 | In every position, the point is in the patch, no square is shared and no cookware has been eaten. | |
 | A turn is accepted exactly when it can be made and both of its halves are safe, counting the boundary as safe. It moves one climber and one thing, lets out one strap and passes the turn. | |
 | A climber loses exactly when it's their turn and no shuffle and action is safe. | |
 | For each way to shuffle, the list after a loss has the shuffle if it's unsafe, every action that could follow if it's safe, or the true reason why there's nothing to try. Each try has the edge that it's furthest past, and the exact notches. | |
-| A deal and Play again keep rule 7. A quick deal has twelve straps out and a full one has none. After any first turn of a quick deal, the other climber has a safe turn. | The first climber may still have a win in 2 or more. |
+| A deal keeps rule 7, and Play again gives the first turn to whoever began. A quick deal has twelve straps out and a full one has none. After any first turn of a quick deal, the other climber has a safe turn. | The first climber may still have a win in 2 or more. |
 | A game that's dealt quick or full stays so through every turn, Undo, Play on from here and Play again. No puzzle is quick. | |
 | A game's recorded turns are legal and lead to its position, and a puzzle's begin from that puzzle. | A save that's edited by hand may begin from any safe position, unless it's a puzzle. It counts as quick if it begins with twelve straps out, even if one turn wins it. |
 | Undoing a turn gives back exactly the game as it was before a person's last turn. | Taking back a shuffle is only tested. |
 | No click or key shuffles for the rival or takes its turn. | It's only tested that none changes how the rival is drawn in the middle of its turn. |
-| A rival or a hint finds a safe turn whenever there is one, and sees at least as far as rule 8 says. Within that many turns, it wins as soon as any turn could, and loses no sooner than it has to. | Which turn it picks when no win or loss is in sight is only tested. |
+| A rival or a hint finds a safe turn whenever there is one, and sees at least as far as rule 12 says. Within that many turns, it wins as soon as any turn could, and loses no sooner than it has to. | Which turn it picks when no win or loss is in sight is only tested. |
 | A hint names a win exactly when the mover has one in sight. It's the quickest win, and the hinted turn begins it. | |
-| Every verdict and mark is true by rules 13 and 14, none that's due is missing, and each is kept with its own turn. The turn that strands the loser is never marked. | It's only tested that the page goes on until every turn is judged. |
-| Every marked turn has a better one, and no other turn does. It's safe, isn't the turn that was played, does what rule 15 promises and leaves the other climber no win in sight. | No claim says that it's always the same, but nothing random goes into choosing it. |
-| The turn at which to open a look back is the one that rule 16 gives. Once every turn is judged there is one, unless the game had no turns. | That the page goes there, and keeps to a chosen position, is only tested. |
+| Every verdict and mark is true by rules 11 and 16, none that's due is missing, and each is kept with its own turn. The turn that strands the loser is never marked. | It's only tested that the page goes on until every turn is judged. |
+| Every marked turn has a better one, and no other turn does. It's safe, isn't the turn that was played, does what rule 16 promises and leaves the other climber no win in sight. | No claim says that it's always the same, but nothing random goes into choosing it. |
+| The turn at which to open a look back is the one that rule 17 gives. Once every turn is judged there is one, unless the game had no turns. | That the page goes there, and keeps to a chosen position, is only tested. |
 | Playing on is allowed exactly before a person's turns, and gives exactly the game as it was then, with its earlier turns and the same rival or puzzle. | |
-| Judging a game's turns never touches the browser's storage. | The rest of rule 12 is only tested: that nobody moves, and that the look back's buttons and keys leave the game and its save alone. |
-| Recording a game in the logbook adds its tick exactly when it's a win under rule 10, and changes no other tick. Only finishing a turn records one. | It's only tested that the page records each win, and that the saved logbook keeps its earlier ticks. If two tabs save within a few milliseconds, one win may be lost. |
+| Judging a game's turns never touches the browser's storage. | The rest of rule 15 is only tested: that nobody moves, and that the look back's buttons and keys leave the game and its save alone. |
+| Recording a game in the logbook adds its tick exactly when it's a win under rule 13, and changes no other tick. Only finishing a turn records one. | It's only tested that the page records each win, and that the saved logbook keeps its earlier ticks. If two tabs save within a few milliseconds, one win may be lost. |
 
 ## What's checked as it runs
 
@@ -98,14 +114,19 @@ Besides the limits above:
 - That the search picks its best turn. It's compared with a search that prunes nothing, up to three turns deep in whole games, and up to five once eight straps are out. On the page, each rival answers a position in which each would choose differently.
 - That each puzzle takes just the turns that it says and has one way to begin, and that the hints solve it, by trying every line.
 - That the game on the page is the one that's saved, that it stays the same while looking back, and that no shuffle, held thing, hint, warning or preview is left over from an earlier position. Every page test checks those after each event.
-- Rule 21. Page tests replace the save at twelve kinds of moment and compare the page with a fresh visit, and test/back.mjs presses Chromium's own Back.
-- Rules 22 and 24, at 18 widths from 320 to 1920 pixels, by mouse and by touch. A much wider font could still need another line, and move the board.
-- Rule 23. test/download.mjs asks for a reply, a hint and a verdict while the real download arrives, fails or hangs, and checks that a late one is used.
+- Rule 19. Page tests replace the save at twelve kinds of moment and compare the page with a fresh visit, and test/back.mjs presses Chromium's own Back.
+- Rules 20 and 21, at 18 widths from 320 to 1920 pixels, by mouse and by touch. A much wider font could still need another line, and move the board.
+- Rule 22. test/download.mjs asks for a reply, a hint and a verdict while the real download arrives, fails or hangs, and checks that a late one is used.
 - All that the page shows: the board, the close-up, the tilt, the rivals' looks, that a speech bubble keeps clear of the end-on picture, phones down to 320 pixels wide, what's in sight together at 375 by 667 and whether a try is acted out in sight, and also the keys and saving. On random games, the board's buttons are compared with the safe turns, and the list after a loss with a plain model of the rules. The side view exaggerates the tilt, and uses floating point. No rule reads it.
 
 No test checks how the sounds sound.
 
 ## The code
+
+    stet prove          # proves its claims
+    stet test           # runs its tests, some of them in Chromium
+    stet test --scripts # also runs those in test/, which drive the built site
+    stet release        # writes the site to site/dist
 
 | In site/src | What it has |
 |-|-|

@@ -38,7 +38,7 @@ pub fn replace_with(next: Sitting) {
   @saved.set(next)
 }
 
-// All that the page shows belongs to the game as it stands (README.md's rule 21). So whenever that
+// All that the page shows belongs to the game as it stands (README.md's rule 19). So whenever that
 // changes, from here or from outside, this drops whatever was about the old position.
 fn drop_leftovers() {
   choosing.clear()

@@ -25,7 +25,7 @@ test "a turn isn't a slip if every other would have lost too" {
   expect found.all(it => not it.is_missed_win and not it.is_slip and it.better is none)
 }
 
-// A plain model of README.md's rules 13 to 15, which counts a climber's own turns and uses no
+// A plain model of README.md's rules 11 and 16, which counts a climber's own turns and uses no
 // search.
 fn plainly_begins_win(game: Game, turn: Turn, length: Int) -> Bool {
   next = played(game, turn)

@@ -90,7 +90,7 @@ pub view Prompt() {
         <Icon name={icons.lightbulb}/><span class="wide-only">"Hint"</span>
       </button>
     }
-    // Undo comes last, so that no other button can take its place as the row changes (rule 22).
+    // Undo comes last, so that no other button can take its place as the row changes (rule 20).
     <button class="ghost" aria-label="Undo" disabled={not play.can_undo} on.click={play.undo()}>
       <Icon name={icons.undo_2}/><span class="wide-only">"Undo"</span>
     </button>

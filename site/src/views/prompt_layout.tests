@@ -1,4 +1,4 @@
-// Where the prompt puts things: Undo keeps its place (rule 22), and the board stays put (rule 24).
+// Where the prompt puts things: Undo keeps its place (rule 20), and the board stays put (rule 21).
 import json
 import test_tabs { BoundingBox, BrowserTab, css, wait }
 import ../page_fixtures {
